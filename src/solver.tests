@@ -1,0 +1,40 @@
+import ./nursery { Crib }
+
+fn babies_in(crib: Crib, notes: [Event]) -> Set<Baby> {
+  Set.of(mornings(notes).map(morning => morning.at(crib).baby))
+}
+
+test "with no notes, anything is possible" {
+  // The orders of the babies, times the choices of sleepers, times who has the bottle.
+  expect mornings([]).size == 6 * (5 * 4 * 3) * 3
+}
+
+test "a name follows a baby through a move" {
+  notes: List<Event> = [:recognized(:in_crib(:window), :ada), :swapped(:window, :door)]
+  expect babies_in(:door, notes) == Set.of([Baby.ada])
+  expect babies_in(:window, notes) == Set.of([Baby.bo, Baby.cleo])
+}
+
+test "a muddle loses a baby, and a sleeper finds them again" {
+  lost: List<Event> = [
+    :recognized(:in_crib(:window), :ada),
+    :changed(:in_crib(:window), :blue),
+    :muddled(:window, :door),
+  ]
+  expect babies_in(:door, lost).size == 3
+  expect babies_in(:door, lost + [Event.spotted(:door, :blue)]) == Set.of([Baby.ada])
+}
+
+test "a later name says who had the bottle" {
+  notes: List<Event> = [
+    :bottle(:in_crib(:middle)),
+    :shifted(:toward_door),
+    :recognized(:in_crib(:door), :cleo),
+  ]
+  expect Set.of(mornings(notes).map(morning => morning.bottle)) == Set.of([Baby.cleo])
+}
+
+test "notes that put a baby in two places allow nothing" {
+  notes: List<Event> = [:recognized(:in_crib(:window), :bo), :recognized(:in_crib(:door), :bo)]
+  expect mornings(notes).is_empty()
+}
