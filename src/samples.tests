@@ -1,5 +1,8 @@
 // Values that several modules' tests share.
+import ./events { Event }
+import ./notes { Note, Parent }
 import ./nursery { Baby, Color, Nursery, Occupant }
+import ./puzzle { Puzzle }
 
 // Takes the babies and their sleepers from the window to the door.
 pub fn nursery_of(babies: [Baby; 3], sleepers: [Color; 3], bottle: Baby) -> Nursery {
@@ -12,3 +15,38 @@ pub fn nursery_of(babies: [Baby; 3], sleepers: [Color; 3], bottle: Baby) -> Nurs
 }
 
 pub fn bedtime() -> Nursery { nursery_of([:ada, :bo, :cleo], [:red, :yellow, :green], :bo) }
+
+// The notes are 40 minutes apart, and Mom and Dad take turns.
+pub fn notes_of(events: [Event]) -> List<Note> {
+  List.filled_by(events.size, at => Note {
+    time: at * 40,
+    parent: Parent.all[at % 2],
+    event: events[at],
+  })
+}
+
+// Plays the events from `bedtime`. A muddle turns out to be a swap.
+pub fn history_of(events: [Event]) -> List<Nursery> {
+  var history: List<Nursery> = [bedtime()]
+  for at, event in events {
+    history.push(event.outcomes(history[at]).last() else panic("{event} can't happen"))
+  }
+
+  history
+}
+
+// It ends with Bo by the window, Cleo in the middle and Ada by the door. Bo has had the bottle.
+pub const short_night: List<Event> = [
+  :recognized(:wearing(:red), :ada),
+  :recognized(:in_crib(:middle), :bo),
+  :small_talk,
+  :swapped(:window, :middle),
+  :changed(:wearing(:red), :blue),
+  :muddled(:middle, :door),
+  :bottle(:in_crib(:window)),
+  :spotted(:door, :blue),
+]
+
+pub fn short_puzzle() -> Puzzle {
+  Puzzle.new(notes_of(short_night), history_of(short_night)) catch flaw { panic("it's {flaw}") }
+}

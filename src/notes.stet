@@ -1,0 +1,18 @@
+// An entry in the parents' notebook.
+import ./events { Event }
+
+// The notebook runs from 9 pm to 6 am.
+pub const hours_in_night = 9
+pub const minutes_in_night = hours_in_night * 60
+
+// Minutes since 9 pm.
+pub type Time = Int where 0 <= it < minutes_in_night
+
+pub table Parent | title: Str {
+  mom            | "Mom"
+  dad            | "Dad"
+}
+
+pub data Note { time: Time, parent: Parent, event: Event }
+
+pub fn events_of(notes: [Note]) -> List<Event> { notes.map(note => note.event) }
