@@ -19,8 +19,9 @@ type Kind = name | mistake | spot | change | swap | shift | muddle | talk | bott
 pub fn deal(level: Level, number: Size) -> Puzzle {
   var rng = random.stream(number, Int(level))
   loop {
-    (events, history) = act_out(plan(level, edit rng), edit rng)
-    return Puzzle.new(write_down(events, edit rng), history) catch flaw {
+    kinds = plan(level, edit rng)
+    (events, history) = act_out(kinds, edit rng)
+    return Puzzle.new(write_down(kinds, events, edit rng), history) catch flaw {
       if flaw is :untrue { panic("the dealer wrote a false note") }
       continue
     }
@@ -103,16 +104,18 @@ fn sign_of(crib: Crib, now: Nursery, edit rng: Rng) -> Sign {
   if rng.chance(0.5) { :in_crib(crib) } else { :wearing(now.at(crib).sleeper) }
 }
 
-// Each note falls somewhere in its own share of the night, and the parents work in shifts.
-fn write_down(events: [Event], edit rng: Rng) -> List<Note> {
+// Each note falls somewhere in its own share of the night, and the parents work in shifts. Notes of
+// one kind take its phrasings in turn, so that none is repeated.
+fn write_down(kinds: [Kind], events: [Event], edit rng: Rng) -> List<Note> {
   var notes = List<Note>(), parent = pick(Parent.all, edit rng)
+  var phrasings = Map<Kind, Size>()
   for at, event in events {
     earliest = minutes_in_night * at / events.size
     latest = minutes_in_night * (at + 1) / events.size - 1
-    notes.push(Note { time: Time(rng.between(earliest, latest)), parent, event })
-    if rng.chance(0.4) {
-      parent = if parent is :mom { :dad } else { :mom }
-    }
+    edit phrasing = phrasings.get_or_insert(kinds[at], rng.below(1000))
+    phrasing += 1
+    notes.push(Note { time: Time(rng.between(earliest, latest)), parent, event, phrasing })
+    if rng.chance(0.4) { parent = parent.partner() }
   }
 
   notes

@@ -13,6 +13,11 @@ pub table Parent | title: Str {
   dad            | "Dad"
 }
 
-pub data Note { time: Time, parent: Parent, event: Event }
+pub fn Parent.partner(self) -> Parent {
+  if self is :mom { :dad } else { :mom }
+}
+
+// `phrasing` chooses among the ways to word the event.
+pub data Note { time: Time, parent: Parent, event: Event, phrasing: Size = 0 }
 
 pub fn events_of(notes: [Note]) -> List<Event> { notes.map(note => note.event) }
