@@ -6,18 +6,30 @@ import io
 import screen_io { ScreenIo }
 import terminal
 import extra/term_ui as ui
+import ./dealer { Level }
+import ./game { Game }
 import ./view
 
 // Read two sleepy parents' notes, and work out which triplet is in which crib.
-data Options is cli.Cli {}
+data Options {
+  level: Level = :quiet,  // how eventful the night was
+  night: Size?,           // play night number N, and not a random one
+}
+
+Options is cli.Cli { level as "-l --level", night as "-n --night N" }
+
+// A random night's number is short enough to tell a friend.
+const random_nights = 100_000
 
 // How long the program has to finish after a signal such as SIGTERM.
 const time_to_stop = 5s
 
 // Takes over the terminal, runs the view until it ends, and then puts the terminal back.
-fn run_on_screen() -> ui.Ending {
+fn run_on_screen(edit game: Game) -> ui.Ending {
   (ending, received) = terminal.full_screen(time_to_stop, screen => with ScreenIo = screen.io() {
-    ui.run_without_undo(view: (edit provider) => with ui.View = edit provider { view.show() })
+    ui.run(edit game, (edit draft, edit provider) => with ui.View = edit provider {
+      view.show(edit draft)
+    })
   })
 
   // If a signal stopped the program, it exits by that signal once main has returned.
@@ -26,8 +38,9 @@ fn run_on_screen() -> ui.Ending {
 }
 
 fn main() -> u8 {
-  _ = cli.read<Options>("which_baby") catch e { return cli.report(e) }
-  ending = run_on_screen() catch e {
+  options = cli.read<Options>("which_baby") catch e { return cli.report(e) }
+  var game = Game.deal(options.level, options.night else Random.below(random_nights))
+  ending = run_on_screen(edit game) catch e {
     return io.report(1, "which_baby: can't use the terminal: {e}")
   }
 

@@ -35,3 +35,16 @@ test "it says so if there's no terminal" {
   Terminal.attached = false
   expect main() == 1 and Log.lines.any(line => line.contains("can't use the terminal"))
 }
+
+test "the command line chooses the night" {
+  run_as_written()
+  Env.arguments = ["--level", "restless", "--night", "42"]
+  Stdin.after(1s, "q")
+  expect main() == 0 and Stdout.out.contains("restless night 42")
+}
+
+test "a night that doesn't exist is refused" {
+  run_as_written()
+  Env.arguments = ["--night", each("-1", "last", "99999999999999999999")]
+  expect main() == 2
+}
