@@ -4,6 +4,7 @@ import ./events { Direction, Event, Sign }
 import ./notes { Note, Parent, Time, minutes_in_night }
 import ./nursery { Baby, Color, Crib, Nursery, Occupant }
 import ./puzzle { Puzzle }
+import ./threads
 
 // How many notes of each kind a night has, besides the one about the bottle.
 pub table Level | names: Size | mistakes: Size | spots: Size | changes: Size | swaps: Size
@@ -21,11 +22,24 @@ pub fn deal(level: Level, number: Size) -> Puzzle {
   loop {
     kinds = plan(level, edit rng)
     (events, history) = act_out(kinds, edit rng)
+    if not is_fun(events) { continue }
     return Puzzle.new(write_down(kinds, events, edit rng), history) catch flaw {
-      if flaw is :untrue { panic("the dealer wrote a false note") }
-      continue
+      panic("the dealer's night is {flaw}")
     }
   }
+}
+
+// A night has to come out by following threads, but not without following the sleepers too.
+fn is_fun(events: [Event]) -> Bool {
+  all = List.filled_by(events.size, at => Size(at))
+  without_sleepers = all.filter(at => events[at] is not :spotted(_, _) | :changed(_, _))
+  Baby.all.all(baby => times_recognized(baby, events) <= 1)
+    and threads.follow(events, all).settle_everything()
+    and not threads.follow(events, without_sleepers).settle_everything()
+}
+
+fn times_recognized(baby: Baby, events: [Event]) -> Size {
+  events.count(event => event is :recognized(_, named) and named == baby)
 }
 
 // The names come in the first two thirds of the night, so that there's a thread to follow from each

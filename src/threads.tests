@@ -1,0 +1,60 @@
+import ./dealer { Level }
+import ./notes { events_of }
+import ./samples { short_night }
+import ./solver
+
+fn follow_all(notes: [Event]) -> Threads { follow(notes, List.filled_by(notes.size, at => at)) }
+
+test "a name is followed through a change of clothes and a muddle" {
+  threads = follow_all(short_night)
+  expect threads.suspects_for(:door) == Set.of([Baby.ada])
+  expect threads.suspects_for(:bottle) == Set.of([Baby.bo])
+}
+
+test "the baby who is never named is found by elimination" {
+  expect follow_all(short_night).suspects_for(:middle) == Set.of([Baby.cleo])
+}
+
+test "a thread breaks at a move that's skipped, but only if it's in one of those cribs" {
+  notes: List<Event> = [
+    :recognized(:in_crib(:window), :ada),
+    :swapped(:middle, :door),
+    :swapped(:window, :door),
+  ]
+  expect follow(notes, [0, 2]).suspects_for(:door) == Set.of([Baby.ada])
+  expect follow(notes, [0, 1]).suspects_for(:door).size == 3
+}
+
+test "it doesn't argue from which sleepers were free" {
+  // The purple sleeper was free by the third note, so Ada must have been the one who was changed.
+  notes: List<Event> = [
+    :recognized(:wearing(:purple), :ada),
+    :changed(:in_crib(:middle), :blue),
+    :changed(:wearing(:blue), :purple),
+  ]
+  expect solver.mornings(notes).all(morning => morning.middle.baby == :ada)
+  expect follow_all(notes).suspects_for(:middle).size == 3
+}
+
+test "it never rules out what the solver allows" (notes: List<Event>) {
+  // Each note that would contradict the earlier ones is left out, or few would allow any morning.
+  var consistent = List<Event>()
+  for note in notes.first_items(16) {
+    if not solver.mornings(consistent + [note]).is_empty() { consistent.push(note) }
+  }
+
+  threads = follow_all(consistent)
+  for morning in solver.mornings(consistent) {
+    expect Question.all.all(
+      question => threads.suspects_for(question).has(question.answer(morning))
+    )
+  }
+}
+
+test "the threads of a dealt night lead to its answers" (level: Level, number: Size) {
+  night = dealer.deal(level, number)
+  threads = follow_all(events_of(night.notes))
+  for question in Question.all {
+    expect threads.suspects_for(question) == Set.of([night.answer(question)])
+  }
+}
