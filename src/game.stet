@@ -1,13 +1,16 @@
 // One night's game, and what the player can do in it. This module knows nothing about the screen.
 import ./dealer { Level }
+import ./filter { Facet, Filter }
 import ./puzzle { Puzzle }
 
 pub type Game {
   pub readonly level: Level,
   pub readonly number: Size,
   pub readonly puzzle: Puzzle,
-  // The note that the player is on, counted through the whole night.
-  pub selected: Size = 0,
+  pub readonly filter: Filter = Filter {},
+  // The note that the player last went to, counted through the whole night. It stays put while a
+  // filter hides it, so that widening the list again finds the same place.
+  bookmark: Size = 0,
 }
 
 pub fn Game.new(level: Level, number: Size, take puzzle: Puzzle) -> Game {
@@ -17,3 +20,18 @@ pub fn Game.new(level: Level, number: Size, take puzzle: Puzzle) -> Game {
 pub fn Game.deal(level: Level, number: Size) -> Game {
   Game(level, number, dealer.deal(level, number))
 }
+
+// Returns the position in the night of each note in the list.
+pub fn Game.shown(self) -> List<Size> { @filter.apply(@puzzle.notes) }
+
+// The selected row is the bookmark's, or else the next one that's shown, or else the last.
+pub fn Game.selected_row(self) -> Size? {
+  shown = @shown()
+  shown.find_where(at => at >= @bookmark) else Size.of(shown.size - 1)
+}
+
+pub fn Game.select_row(edit self, row: Size) { @bookmark = @shown()[row] }
+
+pub fn Game.narrow(edit self, facet: Facet, is_forward: Bool) { @filter.turn(facet, is_forward) }
+
+pub fn Game.show_all(edit self) { @filter = Filter {} }

@@ -13,7 +13,8 @@ pub fn show(edit game: Game) {
     }
   })
 
-  ui.panel("Last night's notes", () => notebook_view.note_list(edit game))
+  notebook_view.filter_bar(edit game)
+  notebook_view.note_list(edit game)
   if ui.is_pressed(:char('q'), help: "quit") { ui.quit() }
   ui.key_help()
 }

@@ -3,6 +3,7 @@ import extra/tui { Frame }
 import ./samples { short_puzzle }
 
 const down = "\x1b[B"
+const escape = "\x1b"
 const end = "\x1b[F"
 
 fn render(edit session: ui.Session, edit game: Game) -> Frame {
@@ -35,4 +36,29 @@ test "Down goes to the next note" { expect selection_after([down]).starts_with("
 
 test "a long night scrolls" {
   expect ui.highlighted_text(play(Game.deal(:sleepless, 1), [end])).contains("36  5:")
+}
+
+// Returns the numbers of the notes on the screen.
+fn notes_after(groups: [Str]) -> List<Int> {
+  screen = screen_after(groups)
+  rows = screen.lines().filter(line => line.contains("m Mom ") or line.contains("m Dad "))
+  rows.filter_map(row => row.words().filter_map(word => word.to_int()).first())
+}
+
+test "c, s, h and p narrow the list, and their capitals go backward" {
+  expect notes_after(["c"]) == [4, 7] and screen_after(["c"]).contains("crib: window")
+  expect notes_after(["s"]) == [1, 5] and screen_after(["s"]).contains("sleeper: red")
+  expect notes_after(["hhh"]) == [4, 5] and screen_after(["hhh"]).contains("hour: 11 pm")
+  expect notes_after(["P"]) == [2, 4, 6, 8] and screen_after(["P"]).contains("parent: Dad")
+  expect notes_after(["cP"]) == [4] and screen_after(["cP"]).contains("1 of 8 notes")
+}
+
+test "a filter that matches nothing says so, and the keys still work" {
+  expect screen_after(["cs"]).contains("Nobody wrote about that.")
+  expect notes_after(["cs", down, escape]).size == 8
+}
+
+test "Esc shows every note again, and stays on the same one" {
+  expect selection_after(["c", down, escape]).starts_with("7 ")
+  expect selection_after([down, "c", escape]).starts_with("2 ")
 }

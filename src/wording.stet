@@ -23,8 +23,14 @@ pub fn words(note: Note) -> Text {
 
 // As in "11:05 pm".
 pub fn clock(time: Time) -> Text {
+  (hour, half) = hour_of(time)
+  "{hour}:{(time % 60).zero_pad(2)} {half}"
+}
+
+// As in (11, "pm").
+pub fn hour_of(time: Time) -> (Int, Str) {
   hour = (21 + time / 60) % 24
-  "{(hour + 11) % 12 + 1}:{(time % 60).zero_pad(2)} {if hour < 12 { "am" } else { "pm" }}"
+  ((hour + 11) % 12 + 1, if hour < 12 { "am" } else { "pm" })
 }
 
 fn who(sign: Sign) -> Text {
