@@ -10,7 +10,9 @@ pub type Game {
   pub readonly filter: Filter = Filter {},
   // The note that the player last went to, counted through the whole night. It stays put while a
   // filter hides it, so that widening the list again finds the same place.
-  bookmark: Size = 0,
+  pub readonly bookmark: Size = 0,
+  // Whether the bookmark's note is open, in place of the list.
+  pub readonly is_open: Bool = false,
 }
 
 pub fn Game.new(level: Level, number: Size, take puzzle: Puzzle) -> Game {
@@ -35,3 +37,19 @@ pub fn Game.select_row(edit self, row: Size) { @bookmark = @shown()[row] }
 pub fn Game.narrow(edit self, facet: Facet, is_forward: Bool) { @filter.turn(facet, is_forward) }
 
 pub fn Game.show_all(edit self) { @filter = Filter {} }
+
+pub fn Game.open_note(edit self) {
+  @select_row(@selected_row() else return)
+  @is_open = true
+}
+
+pub fn Game.close_note(edit self) { @is_open = false }
+
+// An open note steps through the whole night, whatever the filter hides.
+pub fn Game.open_earlier(edit self) {
+  if @bookmark > 0 { @bookmark -= 1 }
+}
+
+pub fn Game.open_later(edit self) {
+  if @bookmark + 1 < @puzzle.notes.size { @bookmark += 1 }
+}

@@ -24,8 +24,17 @@ pub fn sleeper_style(sleeper: Color) -> Style {
   Style { color: :numbered(shade(sleeper)), bold: true }
 }
 
+// How many notes are shown on each side of an open one.
+const neighbors = 2
+
+pub fn show(edit game: Game) {
+  if game.is_open { return open_note(edit game) }
+  filter_bar(edit game)
+  note_list(edit game)
+}
+
 // A facet's key is its first letter, and the capital turns it back.
-pub fn filter_bar(edit game: Game) {
+fn filter_bar(edit game: Game) {
   ui.row(gap: 2, padding: (1, 0), () => {
     for facet in Facet.all {
       initial = facet.name[0]
@@ -58,7 +67,7 @@ fn choice(filter: Filter, facet: Facet) -> Run? {
   }
 }
 
-pub fn note_list(edit game: Game) {
+fn note_list(edit game: Game) {
   shown = game.shown()
   total = game.puzzle.notes.size
   title = if game.filter == Filter {} {
@@ -76,7 +85,26 @@ pub fn note_list(edit game: Game) {
       each => note_row(shown[each], game.puzzle.notes[shown[each]]),
     )
     if row != selected { game.select_row(row) }
+    if ui.is_pressed(:enter) { game.open_note() }
   })
+}
+
+fn open_note(edit game: Game) {
+  notes = game.puzzle.notes
+  at = game.bookmark
+  ui.panel("Note {at + 1} of {notes.size} · Esc goes back", height: :fill, padding: (1, 0), () => {
+    ui.label(if at == 0 { "Nothing came before." } else { "Just before" }, style: faint)
+    for earlier in max(at - neighbors, 0)..at { note_row(earlier, notes[earlier]) }
+    ui.separator()
+    note_row(at, notes[at])
+    ui.separator()
+    ui.label(if at + 1 == notes.size { "Then it was morning." } else { "Just after" }, style: faint)
+    for later in at + 1..min(at + 1 + neighbors, notes.size) { note_row(later, notes[later]) }
+  })
+
+  if ui.is_pressed(:up) { game.open_earlier() }
+  if ui.is_pressed(:down) { game.open_later() }
+  if ui.is_pressed(:escape) or ui.is_pressed(:enter) { game.close_note() }
 }
 
 fn note_row(at: Size, note: Note) {

@@ -13,8 +13,7 @@ pub fn show(edit game: Game) {
     }
   })
 
-  notebook_view.filter_bar(edit game)
-  notebook_view.note_list(edit game)
+  notebook_view.show(edit game)
   if ui.is_pressed(:char('q'), help: "quit") { ui.quit() }
   ui.key_help()
 }

@@ -2,6 +2,7 @@
 import extra/tui { Frame }
 import ./samples { short_puzzle }
 
+const up = "\x1b[A"
 const down = "\x1b[B"
 const escape = "\x1b"
 const end = "\x1b[F"
@@ -61,4 +62,25 @@ test "a filter that matches nothing says so, and the keys still work" {
 test "Esc shows every note again, and stays on the same one" {
   expect selection_after(["c", down, escape]).starts_with("7 ")
   expect selection_after([down, "c", escape]).starts_with("2 ")
+}
+
+test "an open note shows its real neighbors, even those that the filter hides" {
+  expect notes_after(["c\r"]) == [2, 3, 4, 5, 6] and screen_after(["c\r"]).contains("Note 4 of 8")
+}
+
+test "an open note steps through the night, and stops at each end" {
+  expect notes_after(["c\r", down]) == [3, 4, 5, 6, 7]
+  expect notes_after(["\r", up]) == [1, 2, 3]
+  expect screen_after(["\r", up]).contains("Nothing came before.")
+  expect notes_after([end, "\r", down]) == [6, 7, 8]
+  expect screen_after([end, "\r", down]).contains("Then it was morning.")
+}
+
+test "closing a note goes back to the narrowed list" {
+  expect notes_after(["c\r", each(escape, "\r")]) == [4, 7]
+  expect selection_after(["\r", down, down, escape]).starts_with("3 ")
+}
+
+test "there's nothing to open in an empty list" {
+  expect screen_after(["cs\r"]).contains("Nobody wrote about that.")
 }
