@@ -2,6 +2,7 @@
 import ./dealer { Level }
 import ./filter { Facet, Filter }
 import ./puzzle { Puzzle }
+import ./sheet { Possibility, Sheet, Verdict, possibilities }
 
 pub type Game {
   pub readonly level: Level,
@@ -13,6 +14,11 @@ pub type Game {
   pub readonly bookmark: Size = 0,
   // Whether the bookmark's note is open, in place of the list.
   pub readonly is_open: Bool = false,
+  pub readonly sheet: Sheet = Sheet(),
+  // A position in `possibilities`.
+  cursor: Size = 0,
+  // What came of handing the sheet in, until it's next changed.
+  pub readonly verdict: Verdict? = none,
 }
 
 pub fn Game.new(level: Level, number: Size, take puzzle: Puzzle) -> Game {
@@ -53,3 +59,22 @@ pub fn Game.open_earlier(edit self) {
 pub fn Game.open_later(edit self) {
   if @bookmark + 1 < @puzzle.notes.size { @bookmark += 1 }
 }
+
+pub fn Game.under_cursor(self) -> Possibility { possibilities[@cursor] }
+
+// The cursor goes around at each end.
+pub fn Game.move_cursor(edit self, steps: Int) {
+  @cursor = (@cursor + steps).floor_mod(possibilities.size)
+}
+
+pub fn Game.choose(edit self) {
+  @sheet.choose(@under_cursor())
+  @verdict = none
+}
+
+pub fn Game.cross_out(edit self) {
+  @sheet.toggle(@under_cursor())
+  @verdict = none
+}
+
+pub fn Game.hand_in(edit self) { @verdict = @sheet.verdict(@puzzle) }

@@ -5,24 +5,8 @@ import ./filter { Facet, Filter }
 import ./game { Game }
 import ./notes { Note }
 import ./nursery { Baby, Color, Crib }
+import ./style { faint, key_style, sleeper_style, strong }
 import ./wording
-
-pub const faint = Style { dim: true }
-pub const strong = Style { bold: true }
-pub const key_style = Style { color: :cyan, bold: true }
-
-// These shades can be read on both a dark and a light background.
-table shade(sleeper: Color) -> u8 {
-  :red    => 203
-  :yellow => 178
-  :green  => 71
-  :blue   => 33
-  :purple => 135
-}
-
-pub fn sleeper_style(sleeper: Color) -> Style {
-  Style { color: :numbered(shade(sleeper)), bold: true }
-}
 
 // How many notes are shown on each side of an open one.
 const neighbors = 2
@@ -40,7 +24,7 @@ fn filter_bar(edit game: Game) {
       initial = facet.name[0]
       ui.styled_text(
         runs: [
-          Run { text: facet.name[..1], style: key_style },
+          Run { text: "[{facet.name[..1]}]", style: key_style },
           Run { text: "{facet.name[1..]}: " },
           choice(game.filter, facet) else Run { text: "any", style: faint },
         ],

@@ -1,21 +1,29 @@
-// What the screen shows, and what each key does.
+// Lays out the screen, and tells the player how things stand.
 import extra/term_ui as ui
+import extra/tui { Run }
 import ./game { Game }
-import ./notebook_view { faint, strong }
-import ./nursery { Crib }
+import ./notebook_view
+import ./sheet_view
+import ./style { faint, key_style, strong }
 
 // This runs again after every key, so the state only changes inside a handler.
 pub fn show(edit game: Game) {
   title_bar(game)
-  ui.row(() => {
-    for crib in Crib.all {
-      ui.panel(crib.title, width: :fill, () => ui.label("(-.-) zZ", align: :center))
-    }
+  sheet_view.show(edit game)
+  notebook_view.show(edit game)
+  ui.column(padding: (1, 0), () => {
+    ui.column(height: :fixed(2), () => ui.text(status(game)))
+    key_line([
+      ("Enter", "open"),
+      ("←→", "name"),
+      ("Space", "choose"),
+      ("x", "cross out"),
+      ("a", "answer"),
+      ("q", "quit"),
+    ])
   })
 
-  notebook_view.show(edit game)
-  if ui.is_pressed(:char('q'), help: "quit") { ui.quit() }
-  ui.key_help()
+  if ui.is_pressed(:char('q')) { ui.quit() }
 }
 
 fn title_bar(game: Game) {
@@ -24,4 +32,21 @@ fn title_bar(game: Game) {
     ui.spacer()
     ui.label("{game.level.name} night {game.number}", style: faint)
   })
+}
+
+fn status(game: Game) -> Text {
+  match game.verdict {
+    none => "It's morning, and all three are fast asleep. Who ended up in which crib, and who has already had the early bottle?"
+    some(:unfinished) => "Choose one name for each crib, and one for the bottle, before you answer."
+    some(:wrong) =>
+      "Not quite: something there doesn't fit the notes. Nobody's awake yet, so take your time."
+    some(:right) => "That's everyone. Good morning!"
+  }
+}
+
+fn key_line(keys: [(Str, Str)]) {
+  ui.styled_text(keys.flat_map(((key, action)) => [
+    Run { text: key, style: key_style },
+    Run { text: " {action}  ", style: faint },
+  ]))
 }

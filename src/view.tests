@@ -4,6 +4,8 @@ import ./samples { short_puzzle }
 
 const up = "\x1b[A"
 const down = "\x1b[B"
+const right = "\x1b[C"
+const left = "\x1b[D"
 const escape = "\x1b"
 const end = "\x1b[F"
 
@@ -24,7 +26,10 @@ fn play(take game: Game, groups: [Str]) -> Frame {
 
 fn frame_after(groups: [Str]) -> Frame { play(Game(:quiet, 1, short_puzzle()), groups) }
 fn screen_after(groups: [Str]) -> Text { frame_after(groups).text() }
-fn selection_after(groups: [Str]) -> Text { ui.highlighted_text(frame_after(groups)) }
+
+// The sheet's cursor is the first thing that's highlighted, and the selected note is the second.
+fn cursor_after(groups: [Str]) -> Text { ui.highlighted_text(frame_after(groups)).lines()[0] }
+fn selection_after(groups: [Str]) -> Text { ui.highlighted_text(frame_after(groups)).lines()[1] }
 
 test "the screen shows the cribs, and each note with its time and its writer" {
   screen = screen_after([])
@@ -47,10 +52,10 @@ fn notes_after(groups: [Str]) -> List<Int> {
 }
 
 test "c, s, h and p narrow the list, and their capitals go backward" {
-  expect notes_after(["c"]) == [4, 7] and screen_after(["c"]).contains("crib: window")
-  expect notes_after(["s"]) == [1, 5] and screen_after(["s"]).contains("sleeper: red")
-  expect notes_after(["hhh"]) == [4, 5] and screen_after(["hhh"]).contains("hour: 11 pm")
-  expect notes_after(["P"]) == [2, 4, 6, 8] and screen_after(["P"]).contains("parent: Dad")
+  expect notes_after(["c"]) == [4, 7] and screen_after(["c"]).contains("[c]rib: window")
+  expect notes_after(["s"]) == [1, 5] and screen_after(["s"]).contains("[s]leeper: red")
+  expect notes_after(["hhh"]) == [4, 5] and screen_after(["hhh"]).contains("[h]our: 11 pm")
+  expect notes_after(["P"]) == [2, 4, 6, 8] and screen_after(["P"]).contains("[p]arent: Dad")
   expect notes_after(["cP"]) == [4] and screen_after(["cP"]).contains("1 of 8 notes")
 }
 
@@ -83,4 +88,29 @@ test "closing a note goes back to the narrowed list" {
 
 test "there's nothing to open in an empty list" {
   expect screen_after(["cs\r"]).contains("Nobody wrote about that.")
+}
+
+// Chooses Bo, Cleo, Ada and Bo.
+const right_answers = "{right} \t{right} {right} \t{right} "
+
+test "the arrows and Tab move along the names, and go around at the ends" {
+  expect cursor_after([]) == "Ada" and cursor_after([right]) == "Bo"
+  expect cursor_after([left]) == "Cleo" and cursor_after([left, right]) == "Ada"
+  expect screen_after(["\t "]).replace(" ", "").contains("│AdaBoCleo││[Ada]×Bo×Cleo││AdaBoCleo│")
+}
+
+test "x crosses a name out, and brings it back" {
+  expect screen_after(["x"]).contains("×Ada") and screen_after(["x"]).count("×") == 1
+  expect not screen_after(["xx"]).contains("×")
+}
+
+test "a says how the answers stand" {
+  expect screen_after([" a"]).contains("Choose one name for each crib")
+  expect screen_after([right_answers, left, " a"]).contains("Not quite")
+  expect screen_after([right_answers, "a"]).contains("Good morning!")
+}
+
+test "nothing is given away before a, or after the next change" {
+  expect not screen_after([right_answers]).contains("Good morning!")
+  expect not screen_after([right_answers, left, " ax"]).contains("Not quite")
 }

@@ -1,0 +1,62 @@
+// Draws the three cribs and the bottle, with the player's answers under them.
+import extra/term_ui as ui
+import extra/tui { Run, Style }
+import ./game { Game }
+import ./nursery { Baby }
+import ./puzzle { Question }
+import ./sheet { Possibility }
+import ./style { faint, key_style }
+
+const crib_rail = "╥╥╥╥╥╥╥╥╥╥╥╥╥"
+
+table picture(question: Question) -> [Str; 2] {
+  :window => ["  (-.-) zZ", crib_rail]
+  :middle => ["  (-o-) Zz", crib_rail]
+  :door   => ["  (u_u) z ", crib_rail]
+  :bottle => [" _ ________ ", "<_[_|_|_|__)"]
+}
+
+pub fn show(edit game: Game) {
+  ui.row(() => {
+    for question in Question.all { card(game, question) }
+  })
+
+  if ui.is_pressed(:left) { game.move_cursor(-1) }
+  if ui.is_pressed(:right) { game.move_cursor(1) }
+  if ui.is_pressed(:tab) { game.move_cursor(Baby.all.size) }
+  if ui.is_pressed(:char(' ')) { game.choose() }
+  if ui.is_pressed(:char('x')) { game.cross_out() }
+  if ui.is_pressed(:char('a')) { game.hand_in() }
+}
+
+fn card(game: Game, question: Question) {
+  border = if game.under_cursor().question == question { key_style } else { Style {} }
+  ui.panel(question.title, width: :fill, border_style: border, () => {
+    [top, bottom] = picture(question)
+    ui.label(top, align: :center)
+    ui.label(bottom, style: faint, align: :center)
+    names(game, question)
+  })
+}
+
+fn names(game: Game, question: Question) {
+  ui.row(() => {
+    for at, baby in Baby.all {
+      if at > 0 { ui.spacer() }
+      ui.styled_text([name(game, Possibility { question, baby })], wraps: false)
+    }
+  })
+}
+
+// The marks are characters as well as styles, since not every terminal can strike text out.
+fn name(game: Game, possibility: Possibility) -> Run {
+  title = possibility.baby.title
+  is_at_cursor = game.under_cursor() == possibility
+  if not game.sheet.remains(possibility) {
+    Run { text: "×{title} ", style: Style { dim: true, strike: true, reverse: is_at_cursor } }
+  } else if game.sheet.answer(possibility.question) is none {
+    Run { text: " {title} ", style: Style { reverse: is_at_cursor } }
+  } else {
+    Run { text: "[{title}]", style: Style { bold: true, reverse: is_at_cursor } }
+  }
+}
