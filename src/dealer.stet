@@ -1,6 +1,6 @@
 // Makes up nights, until one of them is a good puzzle.
 import random { Rng }
-import ./events { Direction, Event, Sign }
+import ./events { Direction, Event, Sign, positions }
 import ./notes { Note, Parent, Time, minutes_in_night }
 import ./nursery { Baby, Color, Crib, Nursery, Occupant }
 import ./puzzle { Puzzle }
@@ -31,7 +31,7 @@ pub fn deal(level: Level, number: Size) -> Puzzle {
 
 // A night has to come out by following threads, but not without following the sleepers too.
 fn is_fun(events: [Event]) -> Bool {
-  all = List.filled_by(events.size, at => Size(at))
+  all = positions(events)
   without_sleepers = all.filter(at => events[at] is not :spotted(_, _) | :changed(_, _))
   Baby.all.all(baby => times_recognized(baby, events) <= 1)
     and threads.follow(events, all).settle_everything()

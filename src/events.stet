@@ -102,3 +102,6 @@ pub fn Event.outcomes(self, before: Nursery) -> List<Nursery> {
 fn unchanged_if(is_true: Bool, nursery: Nursery) -> List<Nursery> {
   if is_true { [nursery] } else { [] }
 }
+
+// Returns 0, 1, 2 and so on, to choose all of these events.
+pub fn positions(events: [Event]) -> List<Size> { List.filled_by(events.size, at => Size(at)) }

@@ -1,4 +1,5 @@
 // A night that's fit to play: its notes are true, and they settle every question.
+import ./events { positions }
 import ./notes { Note, events_of }
 import ./nursery { Baby, Nursery }
 import ./solver { fits }
@@ -41,7 +42,8 @@ pub fn Puzzle.new(take notes: List<Note>, take history: List<Nursery>) -> Puzzle
   }
 
   truth = history[notes.size]
-  if not solver.mornings(events).all(morning => have_same_answers(morning, truth)) {
+  if not solver.mornings(events, positions(events))
+      .all(morning => have_same_answers(morning, truth)) {
     fail Flaw.unsettled
   }
 

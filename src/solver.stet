@@ -8,19 +8,29 @@ pub spec fn fits(notes: [Event], history: [Nursery]) -> Bool {
     and every i in 0..notes.size { allows(notes[i], history[i], history[i + 1]) }
 }
 
-pub fn mornings(notes: [Event]) -> Set<Nursery> {
+// Like `fits`, but only the notes at the positions in `chosen` are sure. Each of the others may or
+// may not have happened.
+pub spec fn fits_chosen(notes: [Event], chosen: [Size], history: [Nursery]) -> Bool {
+  history.size == notes.size + 1 and every i in 0..notes.size {
+    allows(notes[i], history[i], history[i + 1])
+      or (not chosen.has(i) and history[i + 1] == history[i])
+  }
+}
+
+pub fn mornings(notes: [Event], chosen: [Size]) -> Set<Nursery> {
   // No way that the night could have gone is overlooked.
   claim every history: List<Nursery> {
-    if fits(notes, history) { result.has(history[notes.size]) }
+    if fits_chosen(notes, chosen, history) { result.has(history[notes.size]) }
   }
 
   var possible = every_nursery()
   for at, note in notes {
     invariant every history: List<Nursery> {
-      if fits(notes, history) { possible.has(history[at]) }
+      if fits_chosen(notes, chosen, history) { possible.has(history[at]) }
     }
 
-    possible = after_note(note, possible)
+    next = after_note(note, possible)
+    possible = if chosen.has(at) { next } else { next.union(possible) }
   }
 
   possible

@@ -1,12 +1,15 @@
+import ./events { positions }
 import ./nursery { Crib }
 
+fn mornings_after(notes: [Event]) -> Set<Nursery> { mornings(notes, positions(notes)) }
+
 fn babies_in(crib: Crib, notes: [Event]) -> Set<Baby> {
-  Set.of(mornings(notes).map(morning => morning.at(crib).baby))
+  Set.of(mornings_after(notes).map(morning => morning.at(crib).baby))
 }
 
 test "with no notes, anything is possible" {
   // The orders of the babies, times the choices of sleepers, times who has the bottle.
-  expect mornings([]).size == 6 * (5 * 4 * 3) * 3
+  expect mornings_after([]).size == 6 * (5 * 4 * 3) * 3
 }
 
 test "a name follows a baby through a move" {
@@ -31,10 +34,18 @@ test "a later name says who had the bottle" {
     :shifted(:toward_door),
     :recognized(:in_crib(:door), :cleo),
   ]
-  expect Set.of(mornings(notes).map(morning => morning.bottle)) == Set.of([Baby.cleo])
+  expect Set.of(mornings_after(notes).map(morning => morning.bottle)) == Set.of([Baby.cleo])
 }
 
 test "notes that put a baby in two places allow nothing" {
   notes: List<Event> = [:recognized(:in_crib(:window), :bo), :recognized(:in_crib(:door), :bo)]
-  expect mornings(notes).is_empty()
+  expect mornings_after(notes).is_empty()
+}
+
+test "a note that isn't chosen may or may not have happened" {
+  notes: List<Event> = [:recognized(:in_crib(:window), :ada), :swapped(:window, :door)]
+  possible = mornings(notes, [0])
+  expect possible.any(morning => morning.window.baby == :ada)
+  expect possible.any(morning => morning.door.baby == :ada)
+  expect not possible.any(morning => morning.middle.baby == :ada)
 }

@@ -1,9 +1,12 @@
 import ./dealer { Level }
+import ./events { positions }
 import ./notes { events_of }
+import ./nursery { Nursery }
 import ./samples { short_night }
 import ./solver
 
-fn follow_all(notes: [Event]) -> Threads { follow(notes, List.filled_by(notes.size, at => at)) }
+fn follow_all(notes: [Event]) -> Threads { follow(notes, positions(notes)) }
+fn mornings_after(notes: [Event]) -> Set<Nursery> { solver.mornings(notes, positions(notes)) }
 
 test "a name is followed through a change of clothes and a muddle" {
   threads = follow_all(short_night)
@@ -32,19 +35,20 @@ test "it doesn't argue from which sleepers were free" {
     :changed(:in_crib(:middle), :blue),
     :changed(:wearing(:blue), :purple),
   ]
-  expect solver.mornings(notes).all(morning => morning.middle.baby == :ada)
+  expect mornings_after(notes).all(morning => morning.middle.baby == :ada)
   expect follow_all(notes).suspects_for(:middle).size == 3
 }
 
-test "it never rules out what the solver allows" (notes: List<Event>) {
+test "it never rules out what the solver allows" (notes: List<Event>, skipped: List<u8>) {
   // Each note that would contradict the earlier ones is left out, or few would allow any morning.
   var consistent = List<Event>()
   for note in notes.first_items(16) {
-    if not solver.mornings(consistent + [note]).is_empty() { consistent.push(note) }
+    if not mornings_after(consistent + [note]).is_empty() { consistent.push(note) }
   }
 
-  threads = follow_all(consistent)
-  for morning in solver.mornings(consistent) {
+  chosen = positions(consistent).filter(at => not skipped.any(each => each == at))
+  threads = follow(consistent, chosen)
+  for morning in solver.mornings(consistent, chosen) {
     expect Question.all.all(
       question => threads.suspects_for(question).has(question.answer(morning))
     )

@@ -1,0 +1,38 @@
+import ./dealer { Level }
+import ./samples { short_puzzle }
+
+test "the first hint is the easiest" {
+  // Bo was in the middle, and then went to the window. So Ada isn't there.
+  expect find(short_puzzle(), Sheet())
+    == Hint { rules_out: Possibility { question: :window, baby: :ada }, notes: [1, 3] }
+}
+
+test "a wrong choice gets a hint against it, though the truth has been crossed out" {
+  var answers = Sheet()
+  answers.choose(Possibility { question: :window, baby: :bo })
+  answers.choose(Possibility { question: :middle, baby: :cleo })
+  answers.choose(Possibility { question: :door, baby: :cleo })
+  answers.choose(Possibility { question: :bottle, baby: :bo })
+
+  // Ada was in red, red was changed for blue, and blue ended up by the door.
+  expect find(short_puzzle(), answers)
+    == Hint { rules_out: Possibility { question: :door, baby: :cleo }, notes: [0, 4, 7] }
+}
+
+test "eight hints solve any night, and none has a note to spare" (level: Level, number: Size) {
+  night = dealer.deal(level, number)
+  events = events_of(night.notes)
+  var answers = Sheet()
+  for _ in 0..8 {
+    Hint { rules_out, notes } = find(night, answers) else panic("the hints ran out")
+    expect not notes.is_empty() and notes.is_sorted() and notes.all(at => at < events.size)
+    for spare in notes {
+      rest = threads.follow(events, notes.filter(at => at != spare))
+      expect rest.suspects_for(rules_out.question).has(rules_out.baby)
+    }
+
+    answers.toggle(rules_out)
+  }
+
+  expect answers.verdict(night) == :right and find(night, answers) is none
+}
