@@ -1,6 +1,7 @@
 // One night's game, and what the player can do in it. This module knows nothing about the screen.
 import ./dealer { Level }
 import ./filter { Facet, Filter }
+import ./hints { Hint }
 import ./puzzle { Puzzle }
 import ./sheet { Possibility, Sheet, Verdict, possibilities }
 
@@ -19,7 +20,13 @@ pub type Game {
   cursor: Size = 0,
   // What came of handing the sheet in, until it's next changed.
   pub readonly verdict: Verdict? = none,
+  pub readonly hint: Hint? = none,
+  // Whether the list has just the hint's notes, in place of the filter's.
+  pub readonly shows_hint: Bool = false,
+  pub readonly hints_taken: Size = 0,
 }
+  // A hint is put away as soon as its possibility is crossed out.
+  claim if @hint is some(hint) { @sheet.remains(hint.rules_out) }
 
 pub fn Game.new(level: Level, number: Size, take puzzle: Puzzle) -> Game {
   Game { level, number, puzzle }
@@ -30,7 +37,9 @@ pub fn Game.deal(level: Level, number: Size) -> Game {
 }
 
 // Returns the position in the night of each note in the list.
-pub fn Game.shown(self) -> List<Size> { @filter.apply(@puzzle.notes) }
+pub fn Game.shown(self) -> List<Size> {
+  if @shows_hint and @hint is some(hint) { hint.notes } else { @filter.apply(@puzzle.notes) }
+}
 
 // The selected row is the bookmark's, or else the next one that's shown, or else the last.
 pub fn Game.selected_row(self) -> Size? {
@@ -40,9 +49,15 @@ pub fn Game.selected_row(self) -> Size? {
 
 pub fn Game.select_row(edit self, row: Size) { @bookmark = @shown()[row] }
 
-pub fn Game.narrow(edit self, facet: Facet, is_forward: Bool) { @filter.turn(facet, is_forward) }
+pub fn Game.narrow(edit self, facet: Facet, is_forward: Bool) {
+  @filter.turn(facet, is_forward)
+  @shows_hint = false
+}
 
-pub fn Game.show_all(edit self) { @filter = Filter {} }
+pub fn Game.show_all(edit self) {
+  @filter = Filter {}
+  @shows_hint = false
+}
 
 pub fn Game.open_note(edit self) {
   @select_row(@selected_row() else return)
@@ -68,13 +83,41 @@ pub fn Game.move_cursor(edit self, steps: Int) {
 }
 
 pub fn Game.choose(edit self) {
-  @sheet.choose(@under_cursor())
-  @verdict = none
+  var marked = copy @sheet
+  marked.choose(@under_cursor())
+  @set_sheet(marked)
 }
 
 pub fn Game.cross_out(edit self) {
-  @sheet.toggle(@under_cursor())
+  var marked = copy @sheet
+  marked.toggle(@under_cursor())
+  @set_sheet(marked)
+}
+
+fn Game.set_sheet(edit self, take marked: Sheet) {
+  if @hint is some(hint) and not marked.remains(hint.rules_out) {
+    @hint = none
+    @shows_hint = false
+  }
+
+  @sheet = marked
   @verdict = none
 }
 
 pub fn Game.hand_in(edit self) { @verdict = @sheet.verdict(@puzzle) }
+
+// Lists the hint's notes, and puts the cursor on what they rule out. Asking again repeats the same
+// hint. If there's nothing left to rule out, the answers are right, so this hands them in.
+pub fn Game.ask_for_hint(edit self) {
+  hint = @hint else hints.find(@puzzle, @sheet) else return @hand_in()
+  if @hint is none { @hints_taken += 1 }
+  @cursor = possibilities.find(hint.rules_out) else panic("every possibility is listed")
+  @bookmark = hint.notes[0]
+  @hint = hint
+  @shows_hint = true
+  @filter = Filter {}
+  @is_open = false
+  @verdict = none
+}
+
+pub fn Game.is_in_hint(self, at: Size) -> Bool { @hint is some(hint) and hint.notes.has(at) }

@@ -3,7 +3,6 @@ import extra/term_ui as ui
 import extra/tui { Run, Style }
 import ./filter { Facet, Filter }
 import ./game { Game }
-import ./notes { Note }
 import ./nursery { Baby, Color, Crib }
 import ./style { faint, key_style, sleeper_style, strong }
 import ./wording
@@ -54,20 +53,17 @@ fn choice(filter: Filter, facet: Facet) -> Run? {
 fn note_list(edit game: Game) {
   shown = game.shown()
   total = game.puzzle.notes.size
-  title = if game.filter == Filter {} {
+  title = if game.shows_hint {
+    "The hint's notes · Esc shows them all"
+  } else if game.filter == Filter {} {
     "Last night's {total} notes"
   } else {
     "{shown.size} of {total} notes · Esc shows them all"
   }
 
-  ui.panel(title, height: :fill, padding: (1, 0), () => {
-    selected = game.selected_row() else return ui.text("Nobody wrote about that.", style: faint)
-    row = ui.list(
-      "notes",
-      shown.size,
-      selected,
-      each => note_row(shown[each], game.puzzle.notes[shown[each]]),
-    )
+  ui.panel(title, height: :fill, () => {
+    selected = game.selected_row() else return ui.text(" Nobody wrote about that.", style: faint)
+    row = ui.list("notes", shown.size, selected, each => note_row(game, shown[each]))
     if row != selected { game.select_row(row) }
     if ui.is_pressed(:enter) { game.open_note() }
   })
@@ -78,12 +74,12 @@ fn open_note(edit game: Game) {
   at = game.bookmark
   ui.panel("Note {at + 1} of {notes.size} · Esc goes back", height: :fill, padding: (1, 0), () => {
     ui.label(if at == 0 { "Nothing came before." } else { "Just before" }, style: faint)
-    for earlier in max(at - neighbors, 0)..at { note_row(earlier, notes[earlier]) }
+    for earlier in max(at - neighbors, 0)..at { note_row(game, earlier) }
     ui.separator()
-    note_row(at, notes[at])
+    note_row(game, at)
     ui.separator()
     ui.label(if at + 1 == notes.size { "Then it was morning." } else { "Just after" }, style: faint)
-    for later in at + 1..min(at + 1 + neighbors, notes.size) { note_row(later, notes[later]) }
+    for later in at + 1..min(at + 1 + neighbors, notes.size) { note_row(game, later) }
   })
 
   if ui.is_pressed(:up) { game.open_earlier() }
@@ -91,9 +87,11 @@ fn open_note(edit game: Game) {
   if ui.is_pressed(:escape) or ui.is_pressed(:enter) { game.close_note() }
 }
 
-fn note_row(at: Size, note: Note) {
+fn note_row(game: Game, at: Size) {
+  note = game.puzzle.notes[at]
+  (star, number_style) = if game.is_in_hint(at) { ("*", key_style) } else { ("", faint) }
   ui.row(gap: 1, () => {
-    ui.label("{at + 1}", style: faint, align: :right, width: :fixed(2))
+    ui.label("{star}{at + 1}", style: number_style, align: :right, width: :fixed(3))
     ui.label(wording.clock(note.time), align: :right, width: :fixed(8))
     ui.label(note.parent.title, style: faint, width: :fixed(3))
     ui.styled_text(with_clues_marked(wording.words(note)), width: :fill)

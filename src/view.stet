@@ -2,6 +2,7 @@
 import extra/term_ui as ui
 import extra/tui { Run }
 import ./game { Game }
+import ./hints { Hint }
 import ./notebook_view
 import ./sheet_view
 import ./style { faint, key_style, strong }
@@ -19,10 +20,12 @@ pub fn show(edit game: Game) {
       ("Space", "choose"),
       ("x", "cross out"),
       ("a", "answer"),
+      ("i", "hint"),
       ("q", "quit"),
     ])
   })
 
+  if ui.is_pressed(:char('i')) { game.ask_for_hint() }
   if ui.is_pressed(:char('q')) { ui.quit() }
 }
 
@@ -35,6 +38,7 @@ fn title_bar(game: Game) {
 }
 
 fn status(game: Game) -> Text {
+  if game.verdict is none and game.hint is some(hint) { return explain(hint) }
   match game.verdict {
     none => "It's morning, and all three are fast asleep. Who ended up in which crib, and who has already had the early bottle?"
     some(:unfinished) => "Choose one name for each crib, and one for the bottle, before you answer."
@@ -42,6 +46,19 @@ fn status(game: Game) -> Text {
       "Not quite: something there doesn't fit the notes. Nobody's awake yet, so take your time."
     some(:right) => "That's everyone. Good morning!"
   }
+}
+
+fn explain(hint: Hint) -> Text {
+  name = hint.rules_out.baby.title
+  numbers = hint.notes.map(at => "{at + 1}")
+  last = numbers.size - 1
+  subject = if last == 0 {
+    "Note {numbers[0]} rules"
+  } else {
+    "Notes {numbers[..last].join(", ")} and {numbers[last]} rule"
+  }
+
+  "{subject} out {name} for the {hint.rules_out.question.title.lower_ascii()}. When you see why, cross {name} out."
 }
 
 fn key_line(keys: [(Str, Str)]) {

@@ -48,7 +48,7 @@ test "a long night scrolls" {
 fn notes_after(groups: [Str]) -> List<Int> {
   screen = screen_after(groups)
   rows = screen.lines().filter(line => line.contains("m Mom ") or line.contains("m Dad "))
-  rows.filter_map(row => row.words().filter_map(word => word.to_int()).first())
+  rows.filter_map(row => row.split_in(ascii_set(" *")).filter_map(word => word.to_int()).first())
 }
 
 test "c, s, h and p narrow the list, and their capitals go backward" {
@@ -113,4 +113,26 @@ test "a says how the answers stand" {
 test "nothing is given away before a, or after the next change" {
   expect not screen_after([right_answers]).contains("Good morning!")
   expect not screen_after([right_answers, left, " ax"]).contains("Not quite")
+}
+
+test "a hint lists its notes, whatever the filter was, and says what they rule out" {
+  keys = [each("", "cs", "\r"), "i"]
+  expect notes_after(keys) == [2, 4] and cursor_after(keys) == "Ada"
+  expect screen_after(keys).contains("Notes 2 and 4 rule out Ada for the window crib.")
+}
+
+test "a hint's notes keep their stars in the whole list" {
+  expect notes_after(["i", escape]).size == 8 and screen_after(["i", escape]).count("*") == 2
+  expect notes_after(["ic"]) == [4, 7] and screen_after(["ic"]).contains("*4 ")
+}
+
+test "a hint lasts until its possibility is crossed out" {
+  expect screen_after(["ii"]) == screen_after(["i"])
+  expect screen_after(["i\tx"]).contains("rule out Ada for the window crib")
+  expect notes_after(["ix"]).size == 8 and not screen_after(["ix"]).contains("rule out")
+  expect not screen_after(["i{right} "]).contains("rule out")
+}
+
+test "hints alone get a player to the morning" {
+  expect screen_after(["ix".repeat(8), "i"]).contains("Good morning!")
 }
