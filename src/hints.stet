@@ -3,7 +3,7 @@
 import ./events { Event, positions }
 import ./notes { events_of }
 import ./nursery { Nursery }
-import ./puzzle { Puzzle }
+import ./puzzle { Puzzle, Question }
 import ./sheet { Possibility, Sheet, possibilities }
 import ./solver { fits_chosen }
 import ./threads
@@ -33,8 +33,8 @@ pub fn find(night: Puzzle, answers: Sheet) -> Hint? {
   events = events_of(night.notes)
   wrong =
     possibilities.filter(each => answers.remains(each) and each.baby != night.answer(each.question))
-  target = wrong.min_by(each => needed_notes(events, each).size) else return none
-  chosen = needed_notes(events, target)
+  target = wrong.min_by(each => needed_notes(night, each).size) else return none
+  chosen = needed_notes(night, target)
   if solver.mornings(events, chosen)
       .any(morning => target.question.answer(morning) == target.baby) {
     panic("the hint's notes don't rule out {target}")
@@ -43,16 +43,31 @@ pub fn find(night: Puzzle, answers: Sheet) -> Hint? {
   Hint { rules_out: target, notes: chosen }
 }
 
-// Drops each note that the threads can do without. The earliest go first, since a thread that
-// starts later tends to be shorter.
-fn needed_notes(events: [Event], target: Possibility) -> List<Size> {
+// Drops each note that the hint can do without. The earliest go first, since a thread that starts
+// later tends to be shorter. Dropping one note can free another, so this repeats until none can go.
+fn needed_notes(night: Puzzle, target: Possibility) -> List<Size> {
+  events = events_of(night.notes)
   var chosen = positions(events)
-  for dropped in 0..events.size {
-    fewer = chosen.filter(at => at != dropped)
-    if not threads.follow(events, fewer).suspects_for(target.question).has(target.baby) {
-      chosen = fewer
+  loop {
+    before = copy chosen
+    for dropped in before {
+      fewer = chosen.filter(at => at != dropped)
+      if rule_out(events, fewer, target) and not mislead(night, fewer) { chosen = fewer }
     }
-  }
 
-  chosen
+    if chosen == before { return chosen }
+  }
+}
+
+fn rule_out(events: [Event], chosen: [Size], target: Possibility) -> Bool {
+  not threads.follow(events, chosen).suspects_for(target.question).has(target.baby)
+}
+
+// A player is likely to read a hint as if it were the whole night. "Ada is by the door" may be
+// enough to rule her out for the window, but if she's moved afterward, the hint has to show that
+// too.
+fn mislead(night: Puzzle, chosen: [Size]) -> Bool {
+  alone = chosen.map(at => night.notes[at].event)
+  read = threads.follow(alone, positions(alone))
+  Question.all.any(question => not read.suspects_for(question).has(night.answer(question)))
 }

@@ -27,12 +27,27 @@ test "eight hints solve any night, and none has a note to spare" (level: Level, 
     Hint { rules_out, notes } = find(night, answers) else panic("the hints ran out")
     expect not notes.is_empty() and notes.is_sorted() and notes.all(at => at < events.size)
     for spare in notes {
-      rest = threads.follow(events, notes.filter(at => at != spare))
-      expect rest.suspects_for(rules_out.question).has(rules_out.baby)
+      rest = notes.filter(at => at != spare)
+      expect not rule_out(events, rest, rules_out) or mislead(night, rest)
     }
 
     answers.toggle(rules_out)
   }
 
   expect answers.verdict(night) == :right and find(night, answers) is none
+}
+
+test "a hint's notes lead to no wrong answer if they're read by themselves" (
+  level: Level,
+  number: Size,
+) {
+  night = dealer.deal(level, number)
+  var answers = Sheet()
+  while find(night, answers) is some(hint) {
+    alone = hint.notes.map(at => night.notes[at].event)
+    read = threads.follow(alone, positions(alone))
+    expect Question.all.all(question => read.suspects_for(question).has(night.answer(question)))
+    expect not read.suspects_for(hint.rules_out.question).has(hint.rules_out.baby)
+    answers.toggle(hint.rules_out)
+  }
 }
