@@ -2,6 +2,7 @@
 import ./dealer { Level }
 import ./filter { Facet, Filter }
 import ./hints { Hint }
+import ./nursery { Nursery }
 import ./puzzle { Puzzle }
 import ./sheet { Possibility, Sheet, Verdict, possibilities }
 
@@ -25,6 +26,8 @@ pub type Game {
   pub readonly shows_hint: Bool = false,
   pub readonly hints_taken: Size = 0,
 }
+  // The verdict is never stale.
+  claim if @verdict is some(verdict) { (verdict is :right) == (@sheet.verdict(@puzzle) is :right) }
   // A hint is put away as soon as its possibility is crossed out.
   claim if @hint is some(hint) { @sheet.remains(hint.rules_out) }
 
@@ -104,7 +107,28 @@ fn Game.set_sheet(edit self, take marked: Sheet) {
   @verdict = none
 }
 
-pub fn Game.hand_in(edit self) { @verdict = @sheet.verdict(@puzzle) }
+pub fn Game.is_solved(self) -> Bool { @verdict == some(:right) }
+
+// Right answers turn the list to the last note, so that the cribs show the morning.
+pub fn Game.hand_in(edit self) {
+  @verdict = @sheet.verdict(@puzzle)
+  if not @is_solved() { return }
+  @show_all()
+  @is_open = false
+  @bookmark = @puzzle.notes.size - 1
+}
+
+// The nursery as it really was just after the selected note, or in the morning if the list is
+// empty.
+pub fn Game.replay(self) -> Nursery? {
+  // Nothing is given away until the player's own answers are right.
+  claim (result is not none) == (@sheet.verdict(@puzzle) is :right and @verdict is not none)
+
+  if not @is_solved() { return none }
+  if @is_open { return @puzzle.history[@bookmark + 1] }
+  row = @selected_row() else return @puzzle.history[@puzzle.notes.size]
+  @puzzle.history[@shown()[row] + 1]
+}
 
 // Lists the hint's notes, and puts the cursor on what they rule out. Asking again repeats the same
 // hint. If there's nothing left to rule out, the answers are right, so this hands them in.

@@ -2,10 +2,10 @@
 import extra/term_ui as ui
 import extra/tui { Run, Style }
 import ./game { Game }
-import ./nursery { Baby }
+import ./nursery { Baby, Crib, Nursery, Occupant }
 import ./puzzle { Question }
 import ./sheet { Possibility }
-import ./style { faint, key_style }
+import ./style { key_style, sleeper_style, strong }
 
 const crib_rail = "╥╥╥╥╥╥╥╥╥╥╥╥╥"
 
@@ -17,6 +17,7 @@ table picture(question: Question) -> [Str; 2] {
 }
 
 pub fn show(edit game: Game) {
+  if game.replay() is some(truth) { return replay(truth) }
   ui.row(() => {
     for question in Question.all { card(game, question) }
   })
@@ -32,9 +33,7 @@ pub fn show(edit game: Game) {
 fn card(game: Game, question: Question) {
   border = if game.under_cursor().question == question { key_style } else { Style {} }
   ui.panel(question.title, width: :fill, border_style: border, () => {
-    [top, bottom] = picture(question)
-    ui.label(top, align: :center)
-    ui.label(bottom, style: faint, align: :center)
+    for line in picture(question) { ui.label(line, align: :center) }
     names(game, question)
   })
 }
@@ -59,4 +58,29 @@ fn name(game: Game, possibility: Possibility) -> Run {
   } else {
     Run { text: "[{title}]", style: Style { bold: true, reverse: is_at_cursor } }
   }
+}
+
+table awake_face(baby: Baby) -> Str {
+  :ada  => "\\(^o^)/"
+  :bo   => "\\(o.o)/"
+  :cleo => "\\(^-^)/"
+}
+
+// Once the night is solved, the cards show who was really where.
+fn replay(truth: Nursery) {
+  ui.row(() => {
+    for crib in Crib.all {
+      Occupant { baby, sleeper } = truth.at(crib)
+      ui.panel(crib.title, width: :fill, () => {
+        ui.label(awake_face(baby), style: sleeper_style(sleeper), align: :center)
+        ui.label(crib_rail, align: :center)
+        ui.label("{baby.title} in {sleeper.name}", style: sleeper_style(sleeper), align: :center)
+      })
+    }
+
+    ui.panel(Question.bottle.title, width: :fill, () => {
+      for line in picture(:bottle) { ui.label(line, align: :center) }
+      ui.label(truth.bottle.title, style: strong, align: :center)
+    })
+  })
 }

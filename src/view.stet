@@ -4,8 +4,25 @@ import extra/tui { Run }
 import ./game { Game }
 import ./hints { Hint }
 import ./notebook_view
+import ./nursery { Baby }
 import ./sheet_view
 import ./style { faint, key_style, strong }
+
+const playing_keys: List<(Text, Text)> = [
+  ("Enter", "open"),
+  ("←→", "name"),
+  ("Space", "choose"),
+  ("x", "cross out"),
+  ("a", "answer"),
+  ("i", "hint"),
+  ("q", "quit"),
+]
+
+const solved_keys: List<(Text, Text)> = [
+  ("↑↓", "replay the night"),
+  ("Enter", "open"),
+  ("q", "quit"),
+]
 
 // This runs again after every key, so the state only changes inside a handler.
 pub fn show(edit game: Game) {
@@ -14,18 +31,10 @@ pub fn show(edit game: Game) {
   notebook_view.show(edit game)
   ui.column(padding: (1, 0), () => {
     ui.column(height: :fixed(2), () => ui.text(status(game)))
-    key_line([
-      ("Enter", "open"),
-      ("←→", "name"),
-      ("Space", "choose"),
-      ("x", "cross out"),
-      ("a", "answer"),
-      ("i", "hint"),
-      ("q", "quit"),
-    ])
+    key_line(if game.is_solved() { solved_keys[..] } else { playing_keys[..] })
   })
 
-  if ui.is_pressed(:char('i')) { game.ask_for_hint() }
+  if not game.is_solved() and ui.is_pressed(:char('i')) { game.ask_for_hint() }
   if ui.is_pressed(:char('q')) { ui.quit() }
 }
 
@@ -44,8 +53,19 @@ fn status(game: Game) -> Text {
     some(:unfinished) => "Choose one name for each crib, and one for the bottle, before you answer."
     some(:wrong) =>
       "Not quite: something there doesn't fit the notes. Nobody's awake yet, so take your time."
-    some(:right) => "That's everyone. Good morning!"
+    some(:right) => congratulations(game)
   }
+}
+
+fn congratulations(game: Game) -> Text {
+  help = if game.hints_taken == 0 {
+    "without a hint"
+  } else {
+    "with {game.hints_taken.with_noun("hint", "hints")}"
+  }
+
+  hungry = Baby.all.filter(baby => baby != game.puzzle.answer(:bottle)).map(baby => baby.title)
+  "Good morning! That's everyone, {help}. Now {hungry.join(" and ")} would like breakfast. Go back through the notes to watch who was really where."
 }
 
 fn explain(hint: Hint) -> Text {
@@ -61,7 +81,7 @@ fn explain(hint: Hint) -> Text {
   "{subject} out {name} for the {hint.rules_out.question.title.lower_ascii()}. When you see why, cross {name} out."
 }
 
-fn key_line(keys: [(Str, Str)]) {
+fn key_line(keys: [(Text, Text)]) {
   ui.styled_text(keys.flat_map(((key, action)) => [
     Run { text: key, style: key_style },
     Run { text: " {action}  ", style: faint },

@@ -136,3 +136,25 @@ test "a hint lasts until its possibility is crossed out" {
 test "hints alone get a player to the morning" {
   expect screen_after(["ix".repeat(8), "i"]).contains("Good morning!")
 }
+
+// Returns the row under the cribs, without its spaces.
+fn names_after(groups: [Str]) -> Text { screen_after(groups).lines()[4].replace(" ", "") }
+
+test "a solved night shows the morning, and replays as the player goes back through the notes" {
+  morning = "│Boinyellow││Cleoingreen││Adainblue││Bo│"
+  expect names_after([each("", "c", "\r"), right_answers, "a"]) == morning
+  expect names_after([right_answers, "a", up.repeat(7)])
+    == "│Adainred││Boinyellow││Cleoingreen││Bo│"
+  expect names_after([right_answers, "a\r", up.repeat(4)])
+    == "│Boinyellow││Adainred││Cleoingreen││Bo│"
+  expect names_after([right_answers, "acs"]) == morning
+}
+
+test "a solved night stays solved" {
+  expect screen_after([right_answers, "a", "x ia"]) == screen_after([right_answers, "a"])
+}
+
+test "the morning says who is still hungry, and counts each hint once" {
+  expect screen_after([right_answers, "a"]).contains("without a hint. Now Ada and Cleo would")
+  expect screen_after(["ii", right_answers, "a"]).contains("with 1 hint.")
+}
