@@ -6,6 +6,12 @@ import ./nursery { Nursery }
 import ./puzzle { Puzzle }
 import ./sheet { Possibility, Sheet, Verdict, possibilities }
 
+// A random night's number is short enough to tell a friend.
+pub const random_nights = 100_000
+
+// What can cover the game.
+pub type Menu = help | another_night
+
 pub type Game {
   pub readonly level: Level,
   pub readonly number: Size,
@@ -25,6 +31,7 @@ pub type Game {
   // Whether the list has just the hint's notes, in place of the filter's.
   pub readonly shows_hint: Bool = false,
   pub readonly hints_taken: Size = 0,
+  pub menu: Menu? = none,
 }
   // The verdict is never stale.
   claim if @verdict is some(verdict) { (verdict is :right) == (@sheet.verdict(@puzzle) is :right) }

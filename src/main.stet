@@ -7,7 +7,7 @@ import screen_io { ScreenIo }
 import terminal
 import extra/term_ui as ui
 import ./dealer { Level }
-import ./game { Game }
+import ./game { Game, random_nights }
 import ./view
 
 // Read two sleepy parents' notes, and work out which triplet is in which crib.
@@ -17,9 +17,6 @@ data Options {
 }
 
 Options is cli.Cli { level as "-l --level", night as "-n --night N" }
-
-// A random night's number is short enough to tell a friend.
-const random_nights = 100_000
 
 // How long the program has to finish after a signal such as SIGTERM.
 const time_to_stop = 5s

@@ -1,8 +1,9 @@
 // Lays out the screen, and tells the player how things stand.
 import extra/term_ui as ui
 import extra/tui { Run }
-import ./game { Game }
+import ./game { Game, random_nights }
 import ./hints { Hint }
+import ./menus
 import ./notebook_view
 import ./nursery { Baby }
 import ./sheet_view
@@ -12,21 +13,40 @@ const playing_keys: List<(Text, Text)> = [
   ("Enter", "open"),
   ("←→", "name"),
   ("Space", "choose"),
-  ("x", "cross out"),
+  ("x", "cross"),
   ("a", "answer"),
   ("i", "hint"),
+  ("?", "help"),
   ("q", "quit"),
 ]
 
 const solved_keys: List<(Text, Text)> = [
   ("↑↓", "replay the night"),
   ("Enter", "open"),
+  ("n", "another night"),
+  ("?", "help"),
   ("q", "quit"),
 ]
 
 // This runs again after every key, so the state only changes inside a handler.
 pub fn show(edit game: Game) {
+  if ui.is_pressed(:char('q')) { ui.quit() }
   title_bar(game)
+  if game.menu == some(:help) {
+    if menus.help() { game.menu = none }
+    return
+  }
+
+  play_area(edit game)
+  if game.menu == some(:another_night) and menus.another_night() is some(choice) {
+    match choice {
+      :start(level) => game = Game.deal(level, Random.below(random_nights))
+      :stay => game.menu = none
+    }
+  }
+}
+
+fn play_area(edit game: Game) {
   sheet_view.show(edit game)
   notebook_view.show(edit game)
   ui.column(padding: (1, 0), () => {
@@ -35,7 +55,8 @@ pub fn show(edit game: Game) {
   })
 
   if not game.is_solved() and ui.is_pressed(:char('i')) { game.ask_for_hint() }
-  if ui.is_pressed(:char('q')) { ui.quit() }
+  if ui.is_pressed(:char('?')) { game.menu = :help }
+  if ui.is_pressed(:char('n')) { game.menu = :another_night }
 }
 
 fn title_bar(game: Game) {
@@ -49,7 +70,7 @@ fn title_bar(game: Game) {
 fn status(game: Game) -> Text {
   if game.verdict is none and game.hint is some(hint) { return explain(hint) }
   match game.verdict {
-    none => "It's morning, and all three are fast asleep. Who ended up in which crib, and who has already had the early bottle?"
+    none => "It's morning, and all three are fast asleep. Who ended up in which crib, and who has already had the early bottle? Press ? for how to play."
     some(:unfinished) => "Choose one name for each crib, and one for the bottle, before you answer."
     some(:wrong) =>
       "Not quite: something there doesn't fit the notes. Nobody's awake yet, so take your time."

@@ -158,3 +158,28 @@ test "the morning says who is still hungry, and counts each hint once" {
   expect screen_after([right_answers, "a"]).contains("without a hint. Now Ada and Cleo would")
   expect screen_after(["ii", right_answers, "a"]).contains("with 1 hint.")
 }
+
+test "the help fits on the screen, and leaves the game as it was" {
+  expect screen_after(["?"]).contains("Ada, Bo and Cleo")
+    and screen_after(["?"]).contains("or quit.")
+  expect screen_after(["cx", down, "?", "x ", each(escape, "?", "\r")])
+    == screen_after(["cx", down])
+}
+
+test "n asks before it leaves a night" {
+  expect screen_after(["cxn"]).contains("Another night?")
+  expect screen_after(["cxn", "x ", escape]) == screen_after(["cx"])
+}
+
+test "another night starts afresh, at the level that's chosen" {
+  screen = screen_after(["cxi", "n3"])
+  expect screen.contains("sleepless night") and screen.contains("Last night's 36 notes")
+  expect not screen.contains("×") and not screen.contains("*")
+}
+
+test "q quits from anywhere" {
+  var game = Game(:quiet, 1, short_puzzle()), session = ui.Session.new((80, 24))
+  session.send_keys(each("", "?", "n", "\r", "i", "{right_answers}a") + "q")
+  _ = render(edit session, edit game)
+  expect session.has_quit()
+}

@@ -1,0 +1,73 @@
+// The pages that cover the game: how to play, and the choice of another night.
+import extra/term_ui as ui
+import ./dealer { Level }
+import ./style { faint, key_style }
+
+const rules = """
+  Ada, Bo and Cleo look exactly alike, and Mom and Dad were up all night. From their notes, work out who is in each crib now, and who has had the early bottle.
+
+  Every note is true, and every move and change of clothes is written down. There's one sleeper of each color, and just one baby had the bottle. Find a name, and follow that baby by crib or by sleeper. When a parent isn't sure who went back where, the sleepers still know. You never need to guess.
+  """
+
+const keys: List<(Text, Text)> = [
+  ("↑ ↓", "Move through the notes. So do PgUp, PgDn, Home and End."),
+  ("Enter", "Open a note, to see what came just before and after."),
+  ("c s h p", "Narrow by crib, sleeper, hour or parent. Capitals go back."),
+  ("Esc", "Close a note, or show all the notes again."),
+  ("← → Tab", "Move along the names under the cribs."),
+  ("Space x", "Choose that name, or cross it out. Press again to undo."),
+  ("a", "Answer. A wrong answer costs nothing."),
+  ("i", "Get a hint: a few notes that rule out a name."),
+  ("n q", "Start another night, or quit."),
+]
+
+// Returns true when the player closes it.
+pub fn help() -> Bool {
+  ui.panel("How to play · Esc goes back", height: :fill, padding: (1, 0), () => {
+    ui.scroll("help", () => {
+      ui.text(rules)
+      ui.label("")
+      for (key, action) in keys {
+        ui.row(() => {
+          ui.label(key, style: key_style, width: :fixed(9))
+          ui.text(action, width: :fill)
+        })
+      }
+    })
+  })
+
+  ui.is_pressed(:escape) or ui.is_pressed(:enter) or ui.is_pressed(:char('?'))
+}
+
+table summary(level: Level) -> Str {
+  :quiet     => "a few swaps and changes"
+  :restless  => "more, and a muddle or two"
+  :sleepless => "all that, and hardly a name"
+}
+
+pub type Choice = start(Level) | stay
+
+// Returns none until the player has chosen.
+pub fn another_night() -> Choice? {
+  var choice: Choice? = none
+  ui.dialog("night", "Another night?", () => {
+    for at, level in Level.all {
+      option("{at + 1}", level.name, summary(level))
+      if ui.is_pressed(:char(Char('1' + u8(at)))) { choice = :start(level) }
+    }
+
+    option("Esc", "stay", "keep this night")
+    if ui.is_pressed(:escape) { choice = :stay }
+    if ui.is_pressed(:char('q')) { ui.quit() }
+  })
+
+  choice
+}
+
+fn option(key: Str, title: Str, detail: Str) {
+  ui.row(gap: 2, () => {
+    ui.label(key, style: key_style, align: :right, width: :fixed(4))
+    ui.label(title, width: :fixed(9))
+    ui.label(detail, style: faint)
+  })
+}
