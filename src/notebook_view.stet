@@ -7,19 +7,22 @@ import ./nursery { Baby, Color, Crib }
 import ./style { faint, key_style, sleeper_style, strong }
 import ./wording
 
-// How many notes are shown on each side of an open one.
-const neighbors = 2
+pub fn show(edit game: Game, is_narrow: Bool) {
+  if game.is_open {
+    return ui.with_size(
+      (_, rows) => open_note(edit game, if is_narrow or rows < 15 { 1 } else { 2 })
+    )
+  }
 
-pub fn show(edit game: Game) {
-  if game.is_open { return open_note(edit game) }
-  filter_bar(edit game)
+  for facets in Facet.all.chunks(if is_narrow { 2 } else { 4 }) { filter_bar(edit game, facets) }
+  if ui.is_pressed(:escape) { game.show_all() }
   note_list(edit game)
 }
 
 // A facet's key is its first letter, and the capital turns it back.
-fn filter_bar(edit game: Game) {
+fn filter_bar(edit game: Game, facets: [Facet]) {
   ui.row(gap: 2, padding: (1, 0), () => {
-    for facet in Facet.all {
+    for facet in facets {
       initial = facet.name[0]
       ui.styled_text(
         runs: [
@@ -34,8 +37,6 @@ fn filter_bar(edit game: Game) {
       if ui.is_pressed(:char(Char(initial.upper_ascii()))) { game.narrow(facet, is_forward: false) }
     }
   })
-
-  if ui.is_pressed(:escape) { game.show_all() }
 }
 
 fn choice(filter: Filter, facet: Facet) -> Run? {
@@ -69,7 +70,8 @@ fn note_list(edit game: Game) {
   })
 }
 
-fn open_note(edit game: Game) {
+// Shows up to `neighbors` notes on each side of the open one.
+fn open_note(edit game: Game, neighbors: Size) {
   notes = game.puzzle.notes
   at = game.bookmark
   ui.panel("Note {at + 1} of {notes.size} · Esc goes back", height: :fill, padding: (1, 0), () => {

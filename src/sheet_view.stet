@@ -16,11 +16,18 @@ table picture(question: Question) -> [Str; 2] {
   :bottle => [" _ ________ ", "<_[_|_|_|__)"]
 }
 
-pub fn show(edit game: Game) {
-  if game.replay() is some(truth) { return replay(truth) }
-  ui.row(() => {
-    for question in Question.all { card(game, question) }
-  })
+pub fn show(edit game: Game, is_narrow: Bool) {
+  if game.replay() is some(truth) {
+    return if is_narrow { replay_lines(truth) } else { replay_cards(truth) }
+  }
+
+  if is_narrow {
+    for question in Question.all { line(question.title, () => names(game, question)) }
+  } else {
+    ui.row(() => {
+      for question in Question.all { card(game, question) }
+    })
+  }
 
   if ui.is_pressed(:left) { game.move_cursor(-1) }
   if ui.is_pressed(:right) { game.move_cursor(1) }
@@ -33,8 +40,16 @@ pub fn show(edit game: Game) {
 fn card(game: Game, question: Question) {
   border = if game.under_cursor().question == question { key_style } else { Style {} }
   ui.panel(question.title, width: :fill, border_style: border, () => {
-    for line in picture(question) { ui.label(line, align: :center) }
+    for row in picture(question) { ui.label(row, align: :center) }
     names(game, question)
+  })
+}
+
+// A narrow screen has one of these in place of each card.
+fn line(title: Str, answer: fn()) {
+  ui.row(padding: (1, 0), () => {
+    ui.label(title, width: :fixed(13))
+    ui.column(width: :fixed(18), answer)
   })
 }
 
@@ -67,7 +82,7 @@ table awake_face(baby: Baby) -> Str {
 }
 
 // Once the night is solved, the cards show who was really where.
-fn replay(truth: Nursery) {
+fn replay_cards(truth: Nursery) {
   ui.row(() => {
     for crib in Crib.all {
       Occupant { baby, sleeper } = truth.at(crib)
@@ -79,8 +94,20 @@ fn replay(truth: Nursery) {
     }
 
     ui.panel(Question.bottle.title, width: :fill, () => {
-      for line in picture(:bottle) { ui.label(line, align: :center) }
+      for row in picture(:bottle) { ui.label(row, align: :center) }
       ui.label(truth.bottle.title, style: strong, align: :center)
     })
   })
+}
+
+fn replay_lines(truth: Nursery) {
+  for crib in Crib.all {
+    Occupant { baby, sleeper } = truth.at(crib)
+    line(
+      crib.title,
+      () => ui.label("{baby.title} in {sleeper.name}", style: sleeper_style(sleeper)),
+    )
+  }
+
+  line(Question.bottle.title, () => ui.label(truth.bottle.title, style: strong))
 }

@@ -28,16 +28,29 @@ const solved_keys: List<(Text, Text)> = [
   ("q", "quit"),
 ]
 
+// Below this width, the four cards don't fit side by side.
+const narrow_below = 78
+
+// At this width, hardly a note wraps, and any more would just spread the names apart.
+const widest = 96
+
 // This runs again after every key, so the state only changes inside a handler.
 pub fn show(edit game: Game) {
   if ui.is_pressed(:char('q')) { ui.quit() }
+  ui.with_size((columns, _) => {
+    margin = Size(max(columns - widest, 0) / 2)
+    ui.column(height: :fill, padding: (margin, 0), () => page(edit game, columns < narrow_below))
+  })
+}
+
+fn page(edit game: Game, is_narrow: Bool) {
   title_bar(game)
   if game.menu == some(:help) {
     if menus.help() { game.menu = none }
     return
   }
 
-  play_area(edit game)
+  play_area(edit game, is_narrow)
   if game.menu == some(:another_night) and menus.another_night() is some(choice) {
     match choice {
       :start(level) => game = Game.deal(level, Random.below(random_nights))
@@ -46,11 +59,11 @@ pub fn show(edit game: Game) {
   }
 }
 
-fn play_area(edit game: Game) {
-  sheet_view.show(edit game)
-  notebook_view.show(edit game)
+fn play_area(edit game: Game, is_narrow: Bool) {
+  sheet_view.show(edit game, is_narrow)
+  notebook_view.show(edit game, is_narrow)
   ui.column(padding: (1, 0), () => {
-    ui.column(height: :fixed(2), () => ui.text(status(game)))
+    ui.column(height: if is_narrow { :fit } else { :fixed(2) }, () => ui.text(status(game)))
     key_line(if game.is_solved() { solved_keys[..] } else { playing_keys[..] })
   })
 

@@ -13,9 +13,9 @@ fn render(edit session: ui.Session, edit game: Game) -> Frame {
   session.render((edit provider) => with ui.View = edit provider { show(edit game) })
 }
 
-// Types each group of keys in turn, on a screen of the usual size.
-fn play(take game: Game, groups: [Str]) -> Frame {
-  var session = ui.Session.new((80, 24))
+// Types each group of keys in turn, by default on a screen of the usual size.
+fn play(take game: Game, groups: [Str], size: (Int, Int) = (80, 24)) -> Frame {
+  var session = ui.Session.new(size)
   for keys in groups {
     session.send_keys(keys)
     _ = render(edit session, edit game)
@@ -182,4 +182,19 @@ test "q quits from anywhere" {
   session.send_keys(each("", "?", "n", "\r", "i", "{right_answers}a") + "q")
   _ = render(edit session, edit game)
   expect session.has_quit()
+}
+
+test "a narrow screen cuts nothing off" {
+  keys = each("", "S", "{down}\r", "i", "n", "{right_answers}a")
+  screen = play(Game(:quiet, 1, short_puzzle()), [keys], (each(50, 64, 77, 78), 24)).text()
+  expect screen.contains("Early bottle") and not screen.contains("…")
+}
+
+test "no keys panic, on a screen of any size" (keys: List<u8>, columns: u8, rows: u8) {
+  choices: List<Text> = "c s h p C H x a i n 2 ? \x1b[A \x1b[B \x1b[C \x1b[D \x1b[F \x1b[6~".words()
+      .map(key => copy key)
+    + [" ", "\t", "\r", "\x1b", right_answers]
+  groups = keys.first_items(40).map(key => choices[key % choices.size])
+  frame = play(Game(:quiet, 1, short_puzzle()), groups, (Int(columns), Int(rows)))
+  expect columns < 50 or rows < 24 or frame.text().contains("Which Baby Was That")
 }
