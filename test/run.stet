@@ -1,38 +1,168 @@
-// Types into the built program, PROGRAM, on a terminal of its own, and checks what it draws.
-//
-// Keep this to starting, a key or two and quitting. Test whole screens with a ui.Session.
+// Plays the built program, PROGRAM, on a terminal of its own, as someone who only sees the screen.
+// It reads the notes as English and works the night out by brute force. It shares no code with the
+// game, so it also catches a note whose words don't say what the game meant.
 import exec
 import net
-import settings
 import tasks
 import extra/tui
 
-// Plays the program's output on `screen`, which is a terminal emulator, until that shows `text`.
-fn wait_for(terminal: net.Conn, edit screen: tui.Pane, text: Str) {
-  while not screen.frame(0).text().contains(text) {
-    output = tasks.limit_waits(10s, () => terminal.next()) catch _ { none }
-    _ = screen.push(output else panic("it didn't show {text}, but {screen.frame(0).text()}"))
+const cribs: List<Text> = ["window", "middle", "door"]
+const colors: List<Text> = ["red", "yellow", "green", "blue", "purple"]
+const babies: List<Text> = ["ada", "bo", "cleo"]
+
+// `answers` has who is in each crib, and then who had the bottle.
+data World { answers: List<Text>, sleepers: List<Text> }
+
+fn orders_of(items: [Text]) -> List<List<Text>> {
+  var orders = List<List<Text>>()
+  for a in items {
+    for b in items {
+      for c in items {
+        if a != b and b != c and c != a { orders.push([a, b, c]) }
+      }
+    }
   }
+
+  orders
 }
 
-fn main() {
-  program = settings.program("PROGRAM") else panic("PROGRAM isn't set")
+fn every_world() -> List<World> {
+  orders_of(babies)
+    .flat_map(order => orders_of(colors)
+      .flat_map(sleepers => babies.map(fed => World { answers: order + [fed], sleepers })))
+}
+
+fn words_of(line: Str) -> List<Text> {
+  lower = line.lower_ascii().replace("'s", "")
+  lower.split_in(ascii_set(" \n.,:-!?*")).filter(word => not word.is_empty()).map(word => copy word)
+}
+
+// Takes pairs of positions, each from one crib to another.
+fn moved(world: World, route: [Int]) -> World {
+  var next = copy world
+  for step in route.chunks(2) {
+    next.answers[step[1]] = world.answers[step[0]]
+    next.sleepers[step[1]] = world.sleepers[step[0]]
+  }
+
+  next
+}
+
+fn after_reading(words: [Text], world: World) -> List<World> {
+  places = words.filter_map(word => cribs.find(word)).map(at => Int(at))
+  worn = words.filter(word => colors.has(word))
+  if places.size == 6 { return [moved(world, places)] }
+  if places is [one, other] {
+    swapped = moved(world, [one, other, other, one])
+    is_unsure = words.any(word => word is "may" | "maybe" | "might" | "idea")
+    return if is_unsure { [world, swapped] } else { [swapped] }
+  }
+
+  if places.is_empty() and worn.is_empty() { return [world] }
+  at = places.first() else world.sleepers.find(worn[0]) else return []
+  if words.has("into") or words.has("now") {
+    var changed = copy world
+    changed.sleepers[at] = worn[worn.size - 1]
+    return if world.sleepers.has(changed.sleepers[at]) { [] } else { [changed] }
+  }
+
+  is_true = if words.first_where(word => babies.has(word)) is some(name) {
+    (world.answers[at] == name) != words.any(word => word is "not" | "isn't" | "can't")
+  } else if words.has("bottle") {
+    world.answers[at] == world.answers[3]
+  } else {
+    world.sleepers[at] == worn[0]
+  }
+
+  if is_true { [world] } else { [] }
+}
+
+// Returns each set of answers that the notes on the screen allow.
+fn possible_answers(screen: Str) -> List<List<Text>> {
+  var worlds = every_world()
+  for line in screen.lines() {
+    if not line.contains("m Mom ") and not line.contains("m Dad ") { continue }
+    words = words_of(line)
+    worlds = Set.of(worlds.flat_map(world => after_reading(words, world))).keys()
+  }
+
+  Set.of(worlds.map(world => world.answers)).keys()
+}
+
+// Plays the program's output on `screen`, which is a terminal emulator, until that shows `text`.
+fn wait_for(terminal: net.Conn, edit screen: tui.Pane, text: Str) -> Text {
+  while screen.is_updating() or not screen.frame(0).text().contains(text) {
+    output = tasks.limit_waits(20s, () => terminal.next()) catch _ { none }
+    _ = screen.push(output else panic("it didn't show {text}, but {screen.frame(0).text()}"))
+  }
+
+  screen.frame(0).text()
+}
+
+// Takes a hint, checks it against its own notes, and crosses out what it says to.
+fn follow_hint(terminal: net.Conn, edit screen: tui.Pane, truth: [Text]) {
+  terminal.add("i".bytes)
+  shown = wait_for(terminal, edit screen, "When")
+  (_, some(advice)) = shown.cut_text(" rule") else panic("there's no hint in {shown}")
+  words = words_of(advice)
+  name = words.first_where(word => babies.has(word)) else panic("no name in {advice}")
+  question = words.filter_map(word => cribs.find(word)).first() else 3
+  if truth[question] == name or possible_answers(shown).any(answers => answers[question] == name) {
+    panic("this hint is wrong: {shown}")
+  }
+
+  terminal.add("x".bytes)
+  _ = wait_for(terminal, edit screen, "how to play")
+}
+
+// Starts from the first name, which is where the cursor is on a new night.
+fn keys_to_choose(answers: [Text]) -> Text {
+  right = "\x1b[C"
+  answers
+    .map(name => {
+      at = babies.find(name) else panic("{name} isn't a baby")
+      right.repeat(at) + " " + right.repeat(3 - at)
+    })
+    .join("")
+}
+
+// On this screen, a whole night fits without scrolling.
+fn play(level: Str, night: Size, uses_hints: Bool) {
+  program = Env.get("PROGRAM") else panic("PROGRAM isn't set")
   options = exec.Start {
     input: :terminal,
     output: :terminal,
-    rows: 24,
-    columns: 80,
+    rows: 60,
+    columns: 96,
     input_permit: exec.any_input(),
   }
 
-  // To pass arguments, write "{program} ARG" in place of `program`.
-  :started(child) = exec.start(program, options) else panic("it didn't start")
+  :started(child) = exec.start(
+    "{program} --level {exec.any_argument(level)} --night {night}",
+    options,
+  ) else panic("it didn't start")
   terminal = Exec.stream(child, :input) else panic("it has no terminal")
-  var screen = tui.Pane.new(80, 24, 0)
-  wait_for(terminal, edit screen, "Window crib")
+  var screen = tui.Pane.new(96, 60, 0)
+  shown = wait_for(terminal, edit screen, "q quit")
+  [truth] = possible_answers(shown) else panic("this doesn't have exactly one answer: {shown}")
+  if uses_hints {
+    for _ in 0..8 { follow_hint(terminal, edit screen, truth) }
+  } else {
+    terminal.add(keys_to_choose(truth).bytes)
+  }
+
+  terminal.add("a".bytes)
+  _ = wait_for(terminal, edit screen, "Good morning!")
   terminal.add("q".bytes)
 
   // Read to the end, since it can't end while the terminal's buffer is full.
-  while tasks.limit_waits(10s, () => terminal.next()) is not none {}
+  while tasks.limit_waits(20s, () => terminal.next()) is not none {}
   if not exec.wait_for_end(child) is :exited(0) { panic("it didn't end cleanly") }
+}
+
+fn main() {
+  for level in ["quiet", "restless", "sleepless"] {
+    for night in 0..40 { play(level, night, uses_hints: night % 4 == 0) }
+    play(level, Size.largest(), uses_hints: false)
+  }
 }
