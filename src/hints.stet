@@ -3,7 +3,7 @@
 import ./events { Event, positions }
 import ./notes { events_of }
 import ./nursery { Nursery }
-import ./puzzle { Puzzle, Question }
+import ./puzzle { Puzzle, have_same_answers }
 import ./sheet { Possibility, Sheet, possibilities }
 import ./solver { fits_chosen }
 import ./threads
@@ -11,7 +11,7 @@ import ./threads
 // `notes` are positions in the night, in order.
 pub data Hint { rules_out: Possibility, notes: List<Size> }
 
-// Returns the shortest hint that it finds.
+// Picks the possibility that seems to take the fewest notes to rule out.
 pub fn find(night: Puzzle, answers: Sheet) -> Hint? {
   // There's a hint until the answers are right.
   claim (result is none) == (answers.verdict(night) is :right)
@@ -33,8 +33,10 @@ pub fn find(night: Puzzle, answers: Sheet) -> Hint? {
   events = events_of(night.notes)
   wrong =
     possibilities.filter(each => answers.remains(each) and each.baby != night.answer(each.question))
-  target = wrong.min_by(each => needed_notes(night, each).size) else return none
-  chosen = needed_notes(night, target)
+  target = wrong.min_by(each => fewest_notes(events, fewer => rule_out(events, fewer, each)).size)
+    else return none
+  chosen =
+    fewest_notes(events, fewer => rule_out(events, fewer, target) and not mislead(night, fewer))
   if solver.mornings(events, chosen)
       .any(morning => target.question.answer(morning) == target.baby) {
     panic("the hint's notes don't rule out {target}")
@@ -43,16 +45,20 @@ pub fn find(night: Puzzle, answers: Sheet) -> Hint? {
   Hint { rules_out: target, notes: chosen }
 }
 
-// Drops each note that the hint can do without. The earliest go first, since a thread that starts
-// later tends to be shorter. Dropping one note can free another, so this repeats until none can go.
-fn needed_notes(night: Puzzle, target: Possibility) -> List<Size> {
-  events = events_of(night.notes)
-  var chosen = positions(events)
+// Drops each note that isn't needed. What's left depends on the order, so this tries both ends.
+fn fewest_notes(events: [Event], are_enough: fn([Size]) -> Bool) -> List<Size> {
+  from_evening = drop_in_order(positions(events), are_enough)
+  from_morning = drop_in_order(positions(events).reversed(), are_enough)
+  if from_evening.size <= from_morning.size { from_evening } else { from_morning.reversed() }
+}
+
+// Dropping one note can free another, so this repeats until none can go.
+fn drop_in_order(take chosen: List<Size>, are_enough: fn([Size]) -> Bool) -> List<Size> {
   loop {
     before = copy chosen
     for dropped in before {
       fewer = chosen.filter(at => at != dropped)
-      if rule_out(events, fewer, target) and not mislead(night, fewer) { chosen = fewer }
+      if are_enough(fewer) { chosen = fewer }
     }
 
     if chosen == before { return chosen }
@@ -67,7 +73,7 @@ fn rule_out(events: [Event], chosen: [Size], target: Possibility) -> Bool {
 // enough to rule her out for the window, but if she's moved afterward, the hint has to show that
 // too.
 fn mislead(night: Puzzle, chosen: [Size]) -> Bool {
-  alone = chosen.map(at => night.notes[at].event)
-  read = threads.follow(alone, positions(alone))
-  Question.all.any(question => not read.suspects_for(question).has(night.answer(question)))
+  alone = chosen.sorted().map(at => night.notes[at].event)
+  truth = night.history[night.notes.size]
+  not solver.mornings(alone, positions(alone)).any(morning => have_same_answers(morning, truth))
 }

@@ -1,4 +1,5 @@
 import ./dealer { Level }
+import ./puzzle { Question }
 import ./samples { short_puzzle }
 
 test "the first hint is the easiest" {

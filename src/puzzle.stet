@@ -50,7 +50,7 @@ pub fn Puzzle.new(take notes: List<Note>, take history: List<Nursery>) -> Puzzle
   Puzzle { notes, history }
 }
 
-fn have_same_answers(one: Nursery, other: Nursery) -> Bool {
+pub fn have_same_answers(one: Nursery, other: Nursery) -> Bool {
   Question.all.all(question => question.answer(one) == question.answer(other))
 }
 

@@ -107,7 +107,8 @@ fn follow_hint(terminal: net.Conn, edit screen: tui.Pane, truth: [Text]) {
   words = words_of(advice)
   name = words.first_where(word => babies.has(word)) else panic("no name in {advice}")
   question = words.filter_map(word => cribs.find(word)).first() else 3
-  if truth[question] == name or possible_answers(shown).any(answers => answers[question] == name) {
+  allowed = possible_answers(shown)
+  if not allowed.has(truth) or allowed.any(answers => answers[question] == name) {
     panic("this hint is wrong: {shown}")
   }
 
