@@ -13,3 +13,20 @@
    out the truth, and there's always one while my answers aren't right.
 5. Narrowing never hides a note that matches, and never gives away more than the notes say.
 6. Opening a note shows what really came just before and after it, however the list is narrowed.
+
+## Other rules that a player would notice
+- The family has one sleeper of each of five colors, and a change is always into one that nobody has on.
+- A night runs from 9 pm to 6 am. No note names a baby after 3 am, and the bottle comes after 4 am,
+  with at least one move still to come.
+- A night comes out by following cribs and sleepers and by elimination, and never without the
+  sleepers. It's never necessary to argue from which sleepers were free.
+- No sentence appears twice in a night, and small talk names no crib, color or baby.
+- A crib or sleeper filter matches the notes whose words have that crib or color. Filters combine.
+- Each question always has a name left. Crossing out the last one brings the others back.
+- Choosing a baby for one crib doesn't cross them out for the others.
+- A wrong answer costs nothing, and doesn't say which part is wrong.
+- A hint goes by the player's sheet, so it argues against a wrong choice. It stays, with its notes
+  starred, until its name is crossed out. Asking again repeats it, and doesn't count as another.
+- Read as if they were the whole night, a hint's notes still allow the true answers.
+- Asking for a hint when the sheet is already right hands it in.
+- Nothing is saved. A night's level and number are enough to play it again.

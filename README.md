@@ -1,3 +1,56 @@
 # Which Baby Was That
 
-A gentle deduction game for the terminal. Read two sleepy parents' notes, and work out which triplet is now in which crib.
+A gentle deduction game for the terminal. Ada, Bo and Cleo look exactly alike, and their parents were up all night. Read the notes that they left, and work out which triplet is now in which crib, and who has already had the early bottle.
+
+     6 11:07 pm Mom The one in blue is Ada. I'd know that hiccup anywhere.
+    12  1:21 am Mom Changed the one in blue into red. Don't ask.
+    22  5:10 am Dad The one in red has gone sideways in the window crib.
+
+Every note is true, and every move and change of clothes is written down. Find a name, and follow that baby by crib or by sleeper. You never need to guess.
+
+## Playing
+
+    stet build
+    tmp/main                                # a random quiet night
+    tmp/main --level restless --night 1     # the same night every time
+
+A night is `quiet` (14 notes), `restless` (24) or `sleepless` (36). On the last two, a parent sometimes isn't sure who went back where. The game looks best at 80 by 24 or more, and fits down to 50 columns.
+
+| Key | What it does |
+|-|-|
+| ↑ ↓ | Move through the notes |
+| Enter | Open a note, to see what came just before and after |
+| c, s, h, p | Narrow by crib, sleeper, hour or parent. Capitals go back |
+| Esc | Close a note, or show all the notes again |
+| ← →, Tab | Move along the names under the cribs |
+| Space, x | Choose that name, or cross it out |
+| a | Answer. Once you're right, the cribs replay the night as you move through the notes |
+| i | Get a hint: a few notes that rule out a name |
+| ?, n, q | Help, another night, quit |
+
+## How sure it is
+
+**Proved:**
+- Each baby is in exactly one crib at every moment.
+- An answer sheet is judged right exactly when all four answers are the true ones, and the replay stays locked until then.
+- There's a hint to find until the sheet is right. It's about a name that isn't crossed out yet, and never about a true answer.
+- Narrowing to one crib never hides a note that puts a different baby there. Narrowing to one sleeper never hides a note that puts it on a different baby.
+
+**Checked each time,** with a solver that's proved to overlook no way that the night could have gone:
+- Before a night is played, that every note is true, and that the notes allow just one answer to each question.
+- Before a hint is shown, that its notes rule the name out, whichever of the other notes you believe.
+
+Those are about what a note means, which `allows` in src/events.stet defines.
+
+**Only tested:** that a note's English says what it means, that dealing a night and finding a hint finish and pass those checks, that a night comes out by following threads, that a hint doesn't mislead when it's read by itself, which notes each filter matches, opening a note, and the screen and keys. test/run.stet plays 123 nights of the built game from the screen alone, with a solver of its own that reads the English.
+
+## The code
+
+| In src/ | What it has |
+|-|-|
+| nursery, events, notes | The world, and what a note can say about it |
+| solver, puzzle | Every morning that the notes allow, and a night that has just one |
+| threads | Reasoning as a player does, for the dealer and the hints |
+| dealer, wording | Making up a night, and putting it into words |
+| filter, sheet, hints, game | What the player can do |
+| view, sheet_view, notebook_view, menus, style, main | The screen and the keys |
