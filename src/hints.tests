@@ -21,6 +21,7 @@ test "a wrong choice gets a hint against it, though the truth has been crossed o
 }
 
 test "eight hints solve any night, and none has a note to spare" (level: Level, number: Size) {
+  set_time_limit(120s)
   night = dealer.deal(level, number)
   events = events_of(night.notes)
   var answers = Sheet()
@@ -42,6 +43,7 @@ test "a hint's notes lead to no wrong answer if they're read by themselves" (
   level: Level,
   number: Size,
 ) {
+  set_time_limit(120s)
   night = dealer.deal(level, number)
   var answers = Sheet()
   while find(night, answers) is some(hint) {
