@@ -16,7 +16,37 @@ pub data Filter {
 
 pub type Facet = crib | sleeper | hour | parent
 
+// What the player asked for. It's written apart from `matches`, so that one slip can't change both.
+pub spec fn is_wanted(filter: Filter, note: Note) -> Bool {
+  (if filter.crib is some(crib) { names_crib(note.event, crib) })
+    and (if filter.sleeper is some(sleeper) { names_sleeper(note.event, sleeper) })
+    and (if filter.hour is some(hour) { hour * 60 <= note.time <= hour * 60 + 59 })
+    and (if filter.parent is some(parent) { note.parent == parent })
+}
+
+spec fn names_crib(event: Event, crib: Crib) -> Bool {
+  match event {
+    :recognized(who, _) | :mistaken(who, _) | :bottle(who) | :changed(who, _) =>
+      who == :in_crib(crib)
+    :spotted(named, _) => named == crib
+    :swapped(one, other) | :muddled(one, other) => one == crib or other == crib
+    :shifted(_) => true
+    :small_talk => false
+  }
+}
+
+spec fn names_sleeper(event: Event, sleeper: Color) -> Bool {
+  match event {
+    :recognized(who, _) | :mistaken(who, _) | :bottle(who) => who == :wearing(sleeper)
+    :spotted(_, named) => named == sleeper
+    :changed(who, clean) => who == :wearing(sleeper) or clean == sleeper
+    :swapped(_, _) | :muddled(_, _) | :shifted(_) | :small_talk => false
+  }
+}
+
 pub fn Filter.matches(self, note: Note) -> Bool {
+  claim result == is_wanted(self, note)
+
   if @crib is some(crib) and not mentions(note.event, :in_crib(crib)) { return false }
   if @sleeper is some(sleeper) and not mentions(note.event, :wearing(sleeper)) { return false }
   if @hour is some(hour) and note.time / 60 != hour { return false }
@@ -37,7 +67,8 @@ fn mentions(event: Event, sign: Sign) -> Bool {
 // Returns the positions of the notes that match, in order.
 pub fn Filter.apply(self, notes: [Note]) -> List<Size> {
   claim every at in result { at < notes.size }
-  claim every at in 0..notes.size { result.has(at) == @matches(notes[at]) }
+  claim every at in 0..notes.size { result.has(at) == is_wanted(self, notes[at]) }
+  claim every row in 1..result.size { result[row - 1] < result[row] }
 
   var shown = List<Size>()
   for at, note in notes {

@@ -25,6 +25,18 @@ test "a note matches a crib or a color just when its words have it" (note: Note)
   }
 }
 
+test "every minute of the night is filed under the hour that its clock shows" {
+  hours: List<Text> = ["9 pm", "10 pm", "11 pm", "12 am", "1 am", "2 am", "3 am", "4 am", "5 am"]
+  for time in 0..540 {
+    note = Note { time, parent: :mom, event: :small_talk }
+    clock = wording.clock(time)
+    for hour, name in hours {
+      expect Filter { hour }.matches(note)
+        == (clock.replace(":{(time % 60).zero_pad(2)}", "") == name)
+    }
+  }
+}
+
 test "a facet turns through its choices, and back to any" {
   var filter = Filter {}, seen = List<Crib?>()
   for _ in 0..4 {
