@@ -1,4 +1,7 @@
+import ./notes { events_of }
 import ./puzzle { Question }
+import ./solver
+import ./wording
 
 test "a night has its level's number of notes, in order of time" (level: Level, number: Size) {
   notes = deal(level, number).notes
@@ -22,6 +25,26 @@ test "no note names a baby after 3 am" (level: Level, number: Size) {
   for note in deal(level, number).notes {
     if note.event is :recognized(_, _) | :mistaken(_, _) { expect note.time < 6 * 60 }
   }
+}
+
+// This goes by the words and the solver, so it shares nothing with `is_fun`.
+fn needs_the_sleepers(night: Puzzle) -> Bool {
+  colorless = events_of(night.notes.filter(note => not has_a_color(wording.words(note))))
+  mornings = solver.mornings(colorless, positions(colorless))
+  Question.all.any(question => Set.of(mornings.map(morning => question.answer(morning))).size > 1)
+}
+
+fn has_a_color(sentence: Str) -> Bool {
+  sentence.split_in(ascii_set(" .,:")).any(word => Color.from_name(word) is not none)
+}
+
+test "no night comes out without the sleepers" (level: Level, number: Size) {
+  expect needs_the_sleepers(deal(level, number))
+}
+
+// Quiet nights have the fewest notes about sleepers, so they're the likeliest to do without.
+test "none of the first 120 quiet nights comes out without the sleepers" {
+  for number in 0..120 { expect needs_the_sleepers(deal(:quiet, number)) }
 }
 
 test "a number always gives the same night, and the next gives another" {
