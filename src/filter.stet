@@ -1,7 +1,7 @@
 // Narrows the notes. It goes by what a note says and never by what really happened, so that it
 // can't give anything away.
 import ./events { Event, Sign, allows }
-import ./notes { Note, Parent, hours_in_night }
+import ./notes { Note, Parent, hours_in_night, is_rising }
 import ./nursery { Color, Crib, Nursery }
 
 // Hours since 9 pm.
@@ -68,7 +68,7 @@ fn mentions(event: Event, sign: Sign) -> Bool {
 pub fn Filter.apply(self, notes: [Note]) -> List<Size> {
   claim every at in result { at < notes.size }
   claim every at in 0..notes.size { result.has(at) == is_wanted(self, notes[at]) }
-  claim every row in 1..result.size { result[row - 1] < result[row] }
+  claim is_rising(result)
 
   var shown = List<Size>()
   for at, note in notes {

@@ -1,7 +1,7 @@
 // One night's game, and what the player can do in it. This module knows nothing about the screen.
 import ./dealer { Level }
 import ./filter { Facet, Filter }
-import ./hints { Hint }
+import ./hints { Hint, is_sound }
 import ./nursery { Nursery }
 import ./puzzle { Puzzle }
 import ./sheet { Possibility, Sheet, Verdict, possibilities }
@@ -37,6 +37,9 @@ pub type Game {
   claim if @verdict is some(verdict) { (verdict is :right) == (@sheet.verdict(@puzzle) is :right) }
   // A hint is put away as soon as its possibility is crossed out.
   claim if @hint is some(hint) { @sheet.remains(hint.rules_out) }
+  // **The hint that's kept and shown really rules its possibility out.**
+  claim if @hint is some(hint) { is_sound(hint, @puzzle) }
+  claim if @shows_hint { @hint is not none }
 
 pub fn Game.new(level: Level, number: Size, take puzzle: Puzzle) -> Game {
   Game { level, number, puzzle }
@@ -105,6 +108,9 @@ pub fn Game.cross_out(edit self) {
 }
 
 fn Game.set_sheet(edit self, take marked: Sheet) {
+  // A hint stays until its possibility is crossed out.
+  claim if (old @hint) is some(hint) and @sheet.remains(hint.rules_out) { @hint == some(hint) }
+
   if @hint is some(hint) and not marked.remains(hint.rules_out) {
     @hint = none
     @shows_hint = false
@@ -140,6 +146,22 @@ pub fn Game.replay(self) -> Nursery? {
 // Lists the hint's notes, and puts the cursor on what they rule out. Asking again repeats the same
 // hint. If there's nothing left to rule out, the answers are right, so this hands them in.
 pub fn Game.ask_for_hint(edit self) {
+  claim identical(@sheet, old @sheet) and @puzzle == old @puzzle
+
+  // **There's always a hint while the answers aren't right,** and its notes are what's listed.
+  claim if @sheet.verdict(@puzzle) is :right {
+    @is_solved() and @hints_taken == old @hints_taken
+  } else {
+    @hint is some(hint)
+      and @shown() == hint.notes
+      and not @is_open
+      and @verdict is none
+      and @under_cursor() == hint.rules_out
+  }
+
+  // Asking again repeats it, and doesn't count as another.
+  claim if (old @hint) is not none { @hint == old @hint and @hints_taken == old @hints_taken }
+
   hint = @hint else hints.find(@puzzle, @sheet) else return @hand_in()
   if @hint is none { @hints_taken += 1 }
   @cursor = possibilities.find(hint.rules_out) else panic("every possibility is listed")

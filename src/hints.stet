@@ -1,7 +1,7 @@
 // Finds a few notes that rule out something that the player still thinks is possible. Following
 // threads proposes them, so that a person can see why, and the solver checks them.
 import ./events { Event, positions }
-import ./notes { events_of }
+import ./notes { events_of, is_rising }
 import ./nursery { Nursery }
 import ./puzzle { Puzzle, have_same_answers }
 import ./sheet { Possibility, Sheet, possibilities }
@@ -11,24 +11,26 @@ import ./threads
 // `notes` are positions in the night, in order.
 pub data Hint { rules_out: Possibility, notes: List<Size> }
 
-// Picks the possibility that seems to take the fewest notes to rule out.
-pub fn find(night: Puzzle, answers: Sheet) -> Hint? {
-  // There's a hint until the answers are right.
-  claim (result is none) == (answers.verdict(night) is :right)
-
-  // It's about a possibility that remains, and never about the truth.
-  claim if result is some(hint) {
-    answers.remains(hint.rules_out) and hint.rules_out.baby != night.answer(hint.rules_out.question)
-  }
-
-  // **Its notes rule that out,** whichever of the other notes are believed.
-  claim if result is some(hint) {
-    every history: List<Nursery> {
+// What a player may rely on in any hint about this night.
+pub spec fn is_sound(hint: Hint, night: Puzzle) -> Bool {
+  // It's never about the truth.
+  hint.rules_out.baby != night.answer(hint.rules_out.question)
+    // It points to notes that exist, in order.
+    and (every at in hint.notes { at < night.notes.size })
+    and is_rising(hint.notes)
+    // **Its notes rule the possibility out,** whichever of the other notes are believed.
+    and every history: List<Nursery> {
       if fits_chosen(events_of(night.notes), hint.notes, history) {
         hint.rules_out.question.answer(history[night.notes.size]) != hint.rules_out.baby
       }
     }
-  }
+}
+
+// Picks the possibility that seems to take the fewest notes to rule out.
+pub fn find(night: Puzzle, answers: Sheet) -> Hint? {
+  // There's a hint until the answers are right.
+  claim (result is none) == (answers.verdict(night) is :right)
+  claim if result is some(hint) { answers.remains(hint.rules_out) and is_sound(hint, night) }
 
   events = events_of(night.notes)
   wrong =
@@ -47,9 +49,12 @@ pub fn find(night: Puzzle, answers: Sheet) -> Hint? {
 
 // Drops each note that isn't needed. What's left depends on the order, so this tries both ends.
 fn fewest_notes(events: [Event], are_enough: fn([Size]) -> Bool) -> List<Size> {
+  claim (every at in result { at < events.size }) and is_rising(result)
+
   from_evening = drop_in_order(positions(events), are_enough)
   from_morning = drop_in_order(positions(events).reversed(), are_enough)
-  if from_evening.size <= from_morning.size { from_evening } else { from_morning.reversed() }
+  fewest = if from_evening.size <= from_morning.size { from_evening } else { from_morning }
+  positions(events).filter(at => fewest.has(at))
 }
 
 // Dropping one note can free another, so this repeats until none can go.

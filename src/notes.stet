@@ -21,3 +21,10 @@ pub fn Parent.partner(self) -> Parent {
 pub data Note { time: Time, parent: Parent, event: Event, phrasing: Size = 0 }
 
 pub fn events_of(notes: [Note]) -> List<Event> { notes.map(note => note.event) }
+
+// Whether these positions are in the night's order, with none repeated.
+pub spec fn is_rising(positions: [Size]) -> Bool {
+  every later in 0..positions.size {
+    every earlier in 0..later { positions[earlier] < positions[later] }
+  }
+}

@@ -1,5 +1,6 @@
 // A Session runs the view with no terminal.
 import extra/tui { Frame }
+import ./dealer { Level }
 import ./samples { short_puzzle }
 
 const up = "\x1b[A"
@@ -45,11 +46,12 @@ test "a long night scrolls" {
 }
 
 // Returns the numbers of the notes on the screen.
-fn notes_after(groups: [Str]) -> List<Int> {
-  screen = screen_after(groups)
+fn notes_on(screen: Str) -> List<Int> {
   rows = screen.lines().filter(line => line.contains("m Mom ") or line.contains("m Dad "))
   rows.filter_map(row => row.split_in(ascii_set(" *")).filter_map(word => word.to_int()).first())
 }
+
+fn notes_after(groups: [Str]) -> List<Int> { notes_on(screen_after(groups)) }
 
 test "c, s, h and p narrow the list, and their capitals go backward" {
   expect notes_after(["c"]) == [4, 7] and screen_after(["c"]).contains("[c]rib: window")
@@ -131,6 +133,33 @@ test "a hint lasts until its possibility is crossed out" {
   expect screen_after(["i\tx"]).contains("rule out Ada for the window crib")
   expect notes_after(["ix"]).size == 8 and not screen_after(["ix"]).contains("rule out")
   expect not screen_after(["i{right} "]).contains("rule out")
+}
+
+// Returns the words below the notes, on one line.
+fn status_on(screen: Str) -> Text {
+  status = screen.split_text("╯").last() else panic("the screen is empty")
+  status.words().list().join(" ")
+}
+
+test "the screen says the whole of each hint, and lists and stars just its notes" {
+  var game = Game.deal(each(Level.all), 1)
+  for _ in 0..8 {
+    game.ask_for_hint()
+    Hint { rules_out, notes } = game.hint else panic("the hints ran out")
+    numbers = notes.map(at => at + 1)
+    place = ["window crib", "middle crib", "door crib", "early bottle"][Int(rules_out.question)]
+    name = rules_out.baby.title
+    for columns in [50, 77, 78, 96] {
+      tall = play(game, [], (columns, 80)).text()
+      expect notes_on(tall) == numbers and tall.count("*") == numbers.size
+
+      status = status_on(play(game, [], (columns, 24)).text())
+      expect status.split_in(ascii_set(" ,")).filter_map(word => word.to_int()) == numbers
+      expect status.contains(" out {name} for the {place}. When you see why, cross {name} out.")
+    }
+
+    game.cross_out()
+  }
 }
 
 test "hints alone get a player to the morning" {
