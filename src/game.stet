@@ -1,7 +1,8 @@
 // One night's game, and what the player can do in it. This module knows nothing about the screen.
 import ./dealer { Level }
-import ./filter { Facet, Filter }
+import ./filter { Facet, Filter, is_wanted }
 import ./hints { Hint, is_sound }
+import ./notes { is_rising }
 import ./nursery { Nursery }
 import ./puzzle { Puzzle }
 import ./sheet { Possibility, Sheet, Verdict, possibilities }
@@ -40,6 +41,7 @@ pub type Game {
   // **The hint that's kept and shown really rules its possibility out.**
   claim if @hint is some(hint) { is_sound(hint, @puzzle) }
   claim if @shows_hint { @hint is not none }
+  claim if @is_open { @bookmark < @puzzle.notes.size }
 
 pub fn Game.new(level: Level, number: Size, take puzzle: Puzzle) -> Game {
   Game { level, number, puzzle }
@@ -49,13 +51,40 @@ pub fn Game.deal(level: Level, number: Size) -> Game {
   Game(level, number, dealer.deal(level, number))
 }
 
+// Whether the note at this position in the night belongs in the list.
+pub spec fn Game.is_listed(self, at: Int) -> Bool {
+  0 <= at < @puzzle.notes.size
+    and if @shows_hint and @hint is some(hint) {
+      any each in hint.notes { each == at }
+    } else {
+      is_wanted(@filter, @puzzle.notes[at])
+    }
+}
+
+// Whether the note at this position in the night is the one that the list highlights.
+pub spec fn Game.is_selected(self, at: Int) -> Bool {
+  @is_listed(at)
+    and if at >= @bookmark {
+      every earlier in @bookmark..at { not @is_listed(earlier) }
+    } else {
+      every later in at + 1..@puzzle.notes.size { not @is_listed(later) }
+    }
+}
+
 // Returns the position in the night of each note in the list.
 pub fn Game.shown(self) -> List<Size> {
+  // **Narrowing hides no note that matches.**
+  claim every at in 0..@puzzle.notes.size { result.has(at) == @is_listed(at) }
+  claim (every at in result { at < @puzzle.notes.size }) and is_rising(result)
+
   if @shows_hint and @hint is some(hint) { hint.notes } else { @filter.apply(@puzzle.notes) }
 }
 
 // The selected row is the bookmark's, or else the next one that's shown, or else the last.
 pub fn Game.selected_row(self) -> Size? {
+  claim (result is none) == @shown().is_empty()
+  claim if result is some(row) { row < @shown().size and @is_selected(@shown()[row]) }
+
   shown = @shown()
   shown.find_where(at => at >= @bookmark) else Size.of(shown.size - 1)
 }
@@ -73,6 +102,10 @@ pub fn Game.show_all(edit self) {
 }
 
 pub fn Game.open_note(edit self) {
+  claim every at in 0..@puzzle.notes.size {
+    if (old self).is_selected(at) { @is_open and @bookmark == at }
+  }
+
   @select_row(@selected_row() else return)
   @is_open = true
 }
@@ -81,10 +114,14 @@ pub fn Game.close_note(edit self) { @is_open = false }
 
 // An open note steps through the whole night, whatever the filter hides.
 pub fn Game.open_earlier(edit self) {
+  claim @bookmark == max(old @bookmark - 1, 0)
+
   if @bookmark > 0 { @bookmark -= 1 }
 }
 
 pub fn Game.open_later(edit self) {
+  claim if @is_open { @bookmark == min(old @bookmark + 1, @puzzle.notes.size - 1) }
+
   if @bookmark + 1 < @puzzle.notes.size { @bookmark += 1 }
 }
 
@@ -136,6 +173,19 @@ pub fn Game.hand_in(edit self) {
 pub fn Game.replay(self) -> Nursery? {
   // Nothing is given away until the player's own answers are right.
   claim (result is not none) == (@sheet.verdict(@puzzle) is :right and @verdict is not none)
+
+  // **It's the moment just after the note that the player is on,** however the list is narrowed.
+  claim if result is some(nursery) {
+    every at in 0..@puzzle.notes.size {
+      if (if @is_open { at == @bookmark } else { @is_selected(at) }) {
+        nursery == @puzzle.history[at + 1]
+      }
+    }
+  }
+
+  claim if result is some(nursery) and not @is_open and @shown().is_empty() {
+    nursery == @puzzle.history[@puzzle.notes.size]
+  }
 
   if not @is_solved() { return none }
   if @is_open { return @puzzle.history[@bookmark + 1] }
