@@ -2,7 +2,7 @@
 import ./dealer { Level }
 import ./filter { Facet, Filter, is_wanted }
 import ./hints { Hint, is_sound }
-import ./notes { is_rising }
+import ./notes { Note, is_rising }
 import ./nursery { Nursery }
 import ./puzzle { Puzzle }
 import ./sheet { Possibility, Sheet, Verdict, possibilities }
@@ -16,7 +16,8 @@ pub type Menu = help | another_night
 pub type Game {
   pub readonly level: Level,
   pub readonly number: Size,
-  pub readonly puzzle: Puzzle,
+  // This is private, so that the screen gets just the notes, and the truth only from `replay`.
+  puzzle: Puzzle,
   pub readonly filter: Filter = Filter {},
   // The note that the player last went to, counted through the whole night. It stays put while a
   // filter hides it, so that widening the list again finds the same place.
@@ -50,6 +51,8 @@ pub fn Game.new(level: Level, number: Size, take puzzle: Puzzle) -> Game {
 pub fn Game.deal(level: Level, number: Size) -> Game {
   Game(level, number, dealer.deal(level, number))
 }
+
+pub fn Game.notes(self) -> [Note] { @puzzle.notes }
 
 // Whether the note at this position in the night belongs in the list.
 pub spec fn Game.is_listed(self, at: Int) -> Bool {
@@ -178,19 +181,19 @@ pub fn Game.replay(self) -> Nursery? {
   claim if result is some(nursery) {
     every at in 0..@puzzle.notes.size {
       if (if @is_open { at == @bookmark } else { @is_selected(at) }) {
-        nursery == @puzzle.history[at + 1]
+        nursery == @puzzle.truth()[at + 1]
       }
     }
   }
 
   claim if result is some(nursery) and not @is_open and @shown().is_empty() {
-    nursery == @puzzle.history[@puzzle.notes.size]
+    nursery == @puzzle.truth()[@puzzle.notes.size]
   }
 
   if not @is_solved() { return none }
-  if @is_open { return @puzzle.history[@bookmark + 1] }
-  row = @selected_row() else return @puzzle.history[@puzzle.notes.size]
-  @puzzle.history[@shown()[row] + 1]
+  if @is_open { return @puzzle.nursery_after(@bookmark + 1, @sheet) }
+  row = @selected_row() else return @puzzle.nursery_after(@puzzle.notes.size, @sheet)
+  @puzzle.nursery_after(@shown()[row] + 1, @sheet)
 }
 
 // Lists the hint's notes, and puts the cursor on what they rule out. Asking again repeats the same

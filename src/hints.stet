@@ -3,7 +3,7 @@
 import ./events { Event, positions }
 import ./notes { events_of, is_rising }
 import ./nursery { Nursery }
-import ./puzzle { Puzzle, have_same_answers }
+import ./puzzle { Puzzle, Question }
 import ./sheet { Possibility, Sheet, possibilities }
 import ./solver { fits_chosen }
 import ./threads
@@ -79,6 +79,7 @@ fn rule_out(events: [Event], chosen: [Size], target: Possibility) -> Bool {
 // too.
 fn mislead(night: Puzzle, chosen: [Size]) -> Bool {
   alone = chosen.sorted().map(at => night.notes[at].event)
-  truth = night.history[night.notes.size]
-  not solver.mornings(alone, positions(alone)).any(morning => have_same_answers(morning, truth))
+  not solver.mornings(alone, positions(alone)).any(
+    morning => Question.all.all(question => question.answer(morning) == night.answer(question))
+  )
 }

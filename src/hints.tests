@@ -1,5 +1,4 @@
 import ./dealer { Level }
-import ./puzzle { Question }
 import ./samples { short_puzzle }
 
 test "the first hint is the easiest" {

@@ -53,7 +53,7 @@ fn choice(filter: Filter, facet: Facet) -> Run? {
 
 fn note_list(edit game: Game) {
   shown = game.shown()
-  total = game.puzzle.notes.size
+  total = game.notes().size
   title = if game.shows_hint {
     "The hint's notes · Esc shows them all"
   } else if game.filter == Filter {} {
@@ -72,7 +72,7 @@ fn note_list(edit game: Game) {
 
 // Shows up to `neighbors` notes on each side of the open one.
 fn open_note(edit game: Game, neighbors: Size) {
-  notes = game.puzzle.notes
+  notes = game.notes()
   at = game.bookmark
   ui.panel("Note {at + 1} of {notes.size} · Esc goes back", height: :fill, padding: (1, 0), () => {
     ui.label(if at == 0 { "Nothing came before." } else { "Just before" }, style: faint)
@@ -90,7 +90,7 @@ fn open_note(edit game: Game, neighbors: Size) {
 }
 
 fn note_row(game: Game, at: Size) {
-  note = game.puzzle.notes[at]
+  note = game.notes()[at]
   (star, number_style) = if game.is_in_hint(at) { ("*", key_style) } else { ("", faint) }
   ui.row(gap: 1, () => {
     ui.label("{star}{at + 1}", style: number_style, align: :right, width: :fixed(3))

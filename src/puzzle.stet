@@ -2,6 +2,7 @@
 import ./events { positions }
 import ./notes { Note, events_of }
 import ./nursery { Baby, Nursery }
+import ./sheet { Sheet }
 import ./solver { fits }
 
 pub table Question | title: Str {
@@ -20,8 +21,9 @@ pub fn Question.answer(self, morning: Nursery) -> Baby {
   }
 }
 
-// `history` is what really happened: the nursery at bedtime, and then after each note.
-pub type Puzzle { pub readonly notes: List<Note>, pub readonly history: List<Nursery> }
+// `history` is what really happened: the nursery at bedtime, and then after each note. It's
+// private, so that nothing can show it to a player who hasn't solved the night.
+pub type Puzzle { pub readonly notes: List<Note>, history: List<Nursery> }
   // **Every note is true.**
   claim fits(events_of(@notes), @history)
   // **One answer.** However else the notes could be true, the answers would be the same.
@@ -50,8 +52,27 @@ pub fn Puzzle.new(take notes: List<Note>, take history: List<Nursery>) -> Puzzle
   Puzzle { notes, history }
 }
 
-pub fn have_same_answers(one: Nursery, other: Nursery) -> Bool {
+fn have_same_answers(one: Nursery, other: Nursery) -> Bool {
   Question.all.all(question => question.answer(one) == question.answer(other))
 }
 
 pub fn Puzzle.answer(self, question: Question) -> Baby { question.answer(@history[@notes.size]) }
+
+// **The answers tell nothing that the notes don't.**
+pub proof fn answers_go_by_the_notes(one: Puzzle, other: Puzzle, question: Question) {
+  require one.notes == other.notes
+
+  claim one.answer(question) == other.answer(question)
+}
+
+// What really happened, for claims. The program can't call this.
+pub spec fn Puzzle.truth(self) -> [Nursery] { @history }
+
+// Returns the nursery as it really was after this many notes.
+pub fn Puzzle.nursery_after(self, count: Size, solved: Sheet) -> Nursery {
+  // **What really happened stays hidden** from any caller whose sheet isn't right.
+  proved require solved.verdict(self) is :right
+  claim result == @truth()[count]
+
+  @history[count]
+}

@@ -98,7 +98,8 @@ fn congratulations(game: Game) -> Text {
     "with {game.hints_taken.with_noun("hint", "hints")}"
   }
 
-  hungry = Baby.all.filter(baby => baby != game.puzzle.answer(:bottle)).map(baby => baby.title)
+  truth = game.replay() else panic("a solved night has a replay")
+  hungry = Baby.all.filter(baby => baby != truth.bottle).map(baby => baby.title)
   "Good morning! That's everyone, {help}. Now {hungry.join(" and ")} would like breakfast. Go back through the notes to watch who was really where."
 }
 
