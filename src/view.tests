@@ -1,29 +1,9 @@
-// A Session runs the view with no terminal.
 import extra/tui { Frame }
 import ./dealer { Level }
 import ./samples { short_puzzle }
+import ./screens { down, end, escape, keys_to_choose, left, notes_on, play, render, right, up }
 
-const up = "\x1b[A"
-const down = "\x1b[B"
-const right = "\x1b[C"
-const left = "\x1b[D"
-const escape = "\x1b"
-const end = "\x1b[F"
-
-fn render(edit session: ui.Session, edit game: Game) -> Frame {
-  session.render((edit provider) => with ui.View = edit provider { show(edit game) })
-}
-
-// Types each group of keys in turn, by default on a screen of the usual size.
-fn play(take game: Game, groups: [Str], size: (Int, Int) = (80, 24)) -> Frame {
-  var session = ui.Session.new(size)
-  for keys in groups {
-    session.send_keys(keys)
-    _ = render(edit session, edit game)
-  }
-
-  render(edit session, edit game)
-}
+const right_answers = keys_to_choose([:bo, :cleo, :ada, :bo])
 
 fn frame_after(groups: [Str]) -> Frame { play(Game(:quiet, 1, short_puzzle()), groups) }
 fn screen_after(groups: [Str]) -> Text { frame_after(groups).text() }
@@ -43,12 +23,6 @@ test "Down goes to the next note" { expect selection_after([down]).starts_with("
 
 test "a long night scrolls" {
   expect ui.highlighted_text(play(Game.deal(:sleepless, 1), [end])).contains("36  5:")
-}
-
-// Returns the numbers of the notes on the screen.
-fn notes_on(screen: Str) -> List<Int> {
-  rows = screen.lines().filter(line => line.contains("m Mom ") or line.contains("m Dad "))
-  rows.filter_map(row => row.split_in(ascii_set(" *")).filter_map(word => word.to_int()).first())
 }
 
 fn notes_after(groups: [Str]) -> List<Int> { notes_on(screen_after(groups)) }
@@ -91,9 +65,6 @@ test "closing a note goes back to the narrowed list" {
 test "there's nothing to open in an empty list" {
   expect screen_after(["cs\r"]).contains("Nobody wrote about that.")
 }
-
-// Chooses Bo, Cleo, Ada and Bo.
-const right_answers = "{right} \t{right} {right} \t{right} "
 
 test "the arrows and Tab move along the names, and go around at the ends" {
   expect cursor_after([]) == "Ada" and cursor_after([right]) == "Bo"

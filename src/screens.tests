@@ -1,0 +1,39 @@
+// Helpers for the tests of the screen. A Session runs the view with no terminal.
+import extra/term_ui as ui
+import extra/tui { Frame }
+import ./game { Game }
+import ./nursery { Baby }
+import ./view
+
+pub const up = "\x1b[A"
+pub const down = "\x1b[B"
+pub const right = "\x1b[C"
+pub const left = "\x1b[D"
+pub const escape = "\x1b"
+pub const end = "\x1b[F"
+
+pub fn render(edit session: ui.Session, edit game: Game) -> Frame {
+  session.render((edit provider) => with ui.View = edit provider { view.show(edit game) })
+}
+
+// Types each group of keys in turn, by default on a screen of the usual size.
+pub fn play(take game: Game, groups: [Str], size: (Int, Int) = (80, 24)) -> Frame {
+  var session = ui.Session.new(size)
+  for keys in groups {
+    session.send_keys(keys)
+    _ = render(edit session, edit game)
+  }
+
+  render(edit session, edit game)
+}
+
+// Returns the numbers of the notes on the screen.
+pub fn notes_on(screen: Str) -> List<Int> {
+  rows = screen.lines().filter(line => line.contains("m Mom ") or line.contains("m Dad "))
+  rows.filter_map(row => row.split_in(ascii_set(" *")).filter_map(word => word.to_int()).first())
+}
+
+// Starts from the first name, and comes back around to it.
+pub fn keys_to_choose(answers: [Baby]) -> Text {
+  answers.map(baby => right.repeat(Int(baby)) + " " + right.repeat(3 - Int(baby))).join("")
+}
