@@ -25,9 +25,11 @@ pub fn notes_of(events: [Event]) -> List<Note> {
   })
 }
 
-// Plays the events from `bedtime`. A muddle turns out to be a swap.
-pub fn history_of(events: [Event]) -> List<Nursery> {
-  var history: List<Nursery> = [bedtime()]
+pub fn history_of(events: [Event]) -> List<Nursery> { history_from(bedtime(), events) }
+
+// Plays the events. A muddle turns out to be a swap.
+pub fn history_from(start: Nursery, events: [Event]) -> List<Nursery> {
+  var history: List<Nursery> = [start]
   for at, event in events {
     history.push(event.outcomes(history[at]).last() else panic("{event} can't happen"))
   }

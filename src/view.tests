@@ -1,6 +1,11 @@
 import extra/tui { Frame }
 import ./dealer { Level }
-import ./samples { short_puzzle }
+import ./events { Event }
+import ./nursery { Nursery }
+import ./puzzle { Puzzle }
+import ./samples {
+  bedtime, history_from, history_of, notes_of, nursery_of, short_night, short_puzzle,
+}
 import ./screens { down, end, escape, keys_to_choose, left, notes_on, play, render, right, up }
 
 const right_answers = keys_to_choose([:bo, :cleo, :ada, :bo])
@@ -197,4 +202,91 @@ test "no keys panic, on a screen of any size" (keys: List<u8>, columns: u8, rows
   groups = keys.first_items(40).map(key => choices[key % choices.size])
   frame = play(Game(:quiet, 1, short_puzzle()), groups, (Int(columns), Int(rows)))
   expect columns < 50 or rows < 24 or frame.text().contains("Which Baby Was That")
+}
+
+// The keys that play the game, and two runs of keys that fill the sheet in.
+const every_move: List<Text> = "c s h p C S H P x a i".words().map(key => copy key)
+  + [" ", "\t", "\r", escape, up, down, left, right, end, right_answers, " \t \t \t \t"]
+
+// Makes the same moves in both games, and returns each pair of screens until one game is solved.
+fn side_by_side(
+  take one: Game,
+  take other: Game,
+  moves: [Text],
+  size: (Int, Int),
+) -> List<(Frame, Frame)> {
+  var sessions = [ui.Session.new(size), ui.Session.new(size)], pairs = List<(Frame, Frame)>()
+  for keys in [""] + moves {
+    for edit session in sessions { session.send_keys(keys) }
+    pair = (render(edit sessions[0], edit one), render(edit sessions[1], edit other))
+    if one.is_solved() or other.is_solved() { break }
+    pairs.push(pair)
+  }
+
+  pairs
+}
+
+fn game_of(events: [Event], take history: List<Nursery>) -> Game {
+  var notes = notes_of(events)
+  for edit note in notes { note.phrasing = 3 }  // With this one, no note that has a name wraps.
+  Game(:quiet, 1, Puzzle.new(notes, history) catch flaw { panic("it's {flaw}") })
+}
+
+test "an unsolved night looks the same whatever really happened" (
+  choices: List<u8>,
+  is_narrow: Bool,
+) {
+  // Both nights begin with a muddle. In the second it was no swap, and two sleepers differ.
+  events = [Event.muddled(:window, :door)] + short_night
+  swapped = [bedtime().swapped(:window, :door)] + history_of(short_night)
+  start = nursery_of([:ada, :bo, :cleo], [:red, :purple, :yellow], :bo)
+  not_swapped = [start] + history_from(start, short_night)
+
+  moves = choices.first_items(40).map(choice => every_move[choice % every_move.size])
+  size = (if is_narrow { 50 } else { 80 }, 24)
+  for (one, other) in side_by_side(
+    game_of(events, swapped),
+    game_of(events, not_swapped),
+    moves,
+    size,
+  ) {
+    expect one.runs() == other.runs()
+  }
+}
+
+// Leaves out the rows of the notes that name a baby.
+fn without_names(frame: Frame) -> List<List<Run>> {
+  frame.runs().filter(row => not row.map(run => run.text).join("").contains("! So "))
+}
+
+// The test above can't see an answer leak, since the same notes always have the same answers.
+test "without a hint, only the notes' words tell one set of answers from another" (
+  choices: List<u8>,
+  is_narrow: Bool,
+) {
+  // This is the short night with other names, so all four of its answers differ.
+  renamed = [Event.recognized(:wearing(:red), :bo), :recognized(:in_crib(:middle), :cleo)]
+    + short_night[2..]
+  start = nursery_of([:bo, :cleo, :ada], [:red, :yellow, :green], :cleo)
+  first = game_of(short_night, history_of(short_night))
+  second = game_of(renamed, history_from(start, renamed))
+
+  allowed = every_move.filter(keys => keys != "i")
+  moves = choices.first_items(40).map(choice => allowed[choice % allowed.size])
+  for (one, other) in side_by_side(first, second, moves, (if is_narrow { 77 } else { 80 }, 24)) {
+    expect without_names(one) == without_names(other)
+  }
+}
+
+test "a wrong answer costs nothing, and doesn't say which part is wrong" {
+  answers = [each(Baby.all), each(Baby.all), each(Baby.all), each(Baby.all)]
+  if answers == [Baby.bo, :cleo, :ada, :bo] { return }
+  keys = keys_to_choose(answers)
+  (before, after) = (frame_after([keys]), frame_after([keys, "a"]))
+
+  // Only the two rows of the status change.
+  expect after.runs()[..21] == before.runs()[..21]
+  expect status_on(after.text()).starts_with(
+    "Not quite: something there doesn't fit the notes. Nobody's awake yet, so take your time. Enter"
+  )
 }
