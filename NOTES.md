@@ -22,6 +22,8 @@
   sleepers. It's never necessary to argue from which sleepers were free.
 - No sentence appears twice in a night, and small talk names no crib, color or baby.
 - A crib or sleeper filter matches the notes whose words have that crib or color. Filters combine.
+- An open note has two neighbors on each side on a roomy screen, and otherwise one. If those don't
+  fit, the headings go and the open note is highlighted. If they still don't, PgUp and PgDn scroll.
 - Each question always has a name left. Crossing out the last one brings the others back.
 - Choosing a baby for one crib doesn't cross them out for the others.
 - A wrong answer costs nothing, and doesn't say which part is wrong.

@@ -7,11 +7,18 @@ import ./nursery { Baby, Color, Crib }
 import ./style { faint, key_style, sleeper_style, strong }
 import ./wording
 
+const before_first = "Nothing came before."
+const after_last = "Then it was morning."
+
+// What an open note's panel needs besides the notes' words: its border, two headings and two
+// separators, and across it the border, the padding, and a note's number, time and parent.
+const border_rows = 2
+const heading_rows = 4
+const columns_beside_words = 21
+
 pub fn show(edit game: Game, is_narrow: Bool) {
   if game.is_open {
-    return ui.with_size(
-      (_, rows) => open_note(edit game, if is_narrow or rows < 15 { 1 } else { 2 })
-    )
+    return ui.with_size((columns, rows) => open_note(edit game, columns, rows, is_narrow))
   }
 
   for facets in Facet.all.chunks(if is_narrow { 2 } else { 4 }) { filter_bar(edit game, facets) }
@@ -70,23 +77,70 @@ fn note_list(edit game: Game) {
   })
 }
 
-// Shows up to `neighbors` notes on each side of the open one.
-fn open_note(edit game: Game, neighbors: Size) {
-  notes = game.notes()
+// Takes the roomiest layout that fits, so that no neighbor is cut off.
+fn open_note(edit game: Game, columns: Size, rows: Size, is_narrow: Bool) {
   at = game.bookmark
-  ui.panel("Note {at + 1} of {notes.size} · Esc goes back", height: :fill, padding: (1, 0), () => {
-    ui.label(if at == 0 { "Nothing came before." } else { "Just before" }, style: faint)
-    for earlier in max(at - neighbors, 0)..at { note_row(game, earlier) }
-    ui.separator()
-    note_row(game, at)
-    ui.separator()
-    ui.label(if at + 1 == notes.size { "Then it was morning." } else { "Just after" }, style: faint)
-    for later in at + 1..min(at + 1 + neighbors, notes.size) { note_row(game, later) }
-  })
+  room = rows - border_rows
+  must_scroll = rows_around(game, 1, columns) > room
+  advice = if must_scroll { "PgDn for more" } else { "Esc goes back" }
+  ui.panel(
+    "Note {at + 1} of {game.notes().size} · {advice}",
+    height: :fill,
+    padding: (1, 0),
+    () => {
+      if not is_narrow and rows >= 15 and rows_around(game, 2, columns) + heading_rows <= room {
+        with_headings(game, 2)
+      } else if rows_around(game, 1, columns) + heading_rows <= room {
+        with_headings(game, 1)
+      } else {
+        ui.scroll("note {at}", takes_focus: false, () => without_headings(game))
+      }
+    },
+  )
 
   if ui.is_pressed(:up) { game.open_earlier() }
   if ui.is_pressed(:down) { game.open_later() }
   if ui.is_pressed(:escape) or ui.is_pressed(:enter) { game.close_note() }
+}
+
+// Shows up to `neighbors` notes on each side of the open one.
+fn with_headings(game: Game, neighbors: Size) {
+  (at, total) = (game.bookmark, game.notes().size)
+  ui.label(if at == 0 { before_first } else { "Just before" }, style: faint)
+  for earlier in max(at - neighbors, 0)..at { note_row(game, earlier) }
+  ui.separator()
+  note_row(game, at)
+  ui.separator()
+  ui.label(if at + 1 == total { after_last } else { "Just after" }, style: faint)
+  for later in at + 1..min(at + 1 + neighbors, total) { note_row(game, later) }
+}
+
+// Highlights the open note between its two neighbors.
+fn without_headings(game: Game) {
+  at = game.bookmark
+  if at == 0 { ui.label(before_first, style: faint) } else { note_row(game, at - 1) }
+  ui.column(style: ui.theme().selection, () => note_row(game, at))
+  if at + 1 == game.notes().size {
+    ui.label(after_last, style: faint)
+  } else {
+    note_row(game, at + 1)
+  }
+}
+
+// Returns the rows that the open note and its neighbors take, in a panel this wide. Each place
+// beyond an end of the night counts as a row, for the label that says so.
+fn rows_around(game: Game, neighbors: Size, columns: Size) -> Int {
+  width = Size(max(columns - columns_beside_words, 1))
+  var rows = 0
+  for at in game.bookmark - neighbors..=game.bookmark + neighbors {
+    rows += if game.notes().get(at) is some(note) {
+      tui.wrap([Run { text: wording.words(note) }], width).size
+    } else {
+      1
+    }
+  }
+
+  rows
 }
 
 fn note_row(game: Game, at: Size) {

@@ -1,0 +1,78 @@
+import extra/tui { Frame }
+import ./puzzle { Puzzle }
+import ./samples { history_of, notes_of, short_night }
+import ./screens { down, keys_to_choose, play, render }
+import ./events { Event }
+
+const page_down = "\x1b[6~"
+
+// A note as it should read on the screen.
+fn in_full(game: Game, at: Size) -> Text {
+  note = game.notes()[at]
+  "{at + 1} {wording.clock(note.time)} {note.parent.title} {wording.words(note)}"
+}
+
+// Returns the text in the notes' panel, without the breaks where it wraps.
+fn panel_text(frame: Frame) -> Text {
+  screen = frame.text()
+  panel = screen.split_text("╭").last() else panic("the screen is empty")
+  (inside, _) = panel.cut_text("╰")
+  bare = inside.replace("│", "").replace("┃", "").replace("─", "").replace("*", "")
+  bare.words().list().join(" ").replace("- ", "-")
+}
+
+// It ends with six of the longest note that there is, which put everybody back.
+fn wordy_game() -> Game {
+  events = short_night + List.filled(6, Event.shifted(:toward_door))
+  var notes = notes_of(events)
+  for edit note in notes { note.phrasing = 2 }
+  Game(:quiet, 1, Puzzle.new(notes, history_of(events)) catch flaw { panic("it's {flaw}") })
+}
+
+// Opens the first note, steps through the night, and expects the whole of each note's neighbors.
+fn expect_neighbors(take game: Game, size: (Int, Int)) {
+  var session = ui.Session.new(size)
+  game.show_all()
+  game.select_row(0)
+  for at in 0..game.notes().size {
+    session.send_keys(if at == 0 { "\r" } else { down })
+    text = panel_text(render(edit session, edit game)).replace(" Just after ", " ")
+    before = if at == 0 { "Nothing came before." } else { in_full(game, at - 1) }
+    after = if at + 1 == game.notes().size { "Then it was morning." } else { in_full(game, at + 1) }
+    expect text.starts_with("Note {at + 1} of ")
+    expect text.contains("{before} {in_full(game, at)} {after}")
+  }
+}
+
+test "an open note shows the whole of both neighbors, on a narrow or short screen too" {
+  size =
+    each((50, 24), (50, 40), (64, 22), (77, 20), (78, 17), (80, 20), (80, 24), (96, 14), (200, 60))
+  expect_neighbors(each(wordy_game(), Game.deal(:sleepless, 1)), size)
+}
+
+test "an open note's neighbors fit at every width, whatever the status says" {
+  keys = each("", "i", keys_to_choose([:bo, :cleo, :ada, :bo]) + "a")
+  for columns in 50..=96 {
+    var session = ui.Session.new((columns, 24)), played = wordy_game()
+    session.send_keys(keys)
+    _ = render(edit session, edit played)
+    expect_neighbors(played, (columns, 24))
+  }
+}
+
+test "on a screen that's too short for the neighbors, Page Down reaches the rest" {
+  var game = wordy_game()
+  game.select_row(10)
+  size = each((50, 15), (50, 20), (80, 14), (80, 16))
+  top = panel_text(play(game, ["\r"], size))
+  expect top.contains("PgDn for more ╮ {in_full(game, 9)}")
+  expect panel_text(play(game, ["\r", page_down.repeat(9)], size)).ends_with(in_full(game, 11))
+
+  // The next note starts from the top again.
+  expect panel_text(play(game, ["\r", page_down, down], size)).contains("╮ {in_full(game, 10)}")
+}
+
+test "without the headings, the open note is the one that's highlighted" {
+  highlighted = ui.highlighted_text(play(wordy_game(), [down, "\r"], (80, 16))).lines()
+  expect highlighted.size == 2 and highlighted[1].starts_with("2  9:40 pm Dad")
+}
