@@ -164,6 +164,11 @@ pub fn Game.is_solved(self) -> Bool { @verdict == some(:right) }
 
 // Right answers turn the list to the last note, so that the cribs show the morning.
 pub fn Game.hand_in(edit self) {
+  claim @verdict == some((old @sheet).verdict(old @puzzle))
+
+  // A wrong answer costs nothing.
+  claim if not @is_solved() { identical(self, Game { ..old self, verdict: @verdict }) }
+
   @verdict = @sheet.verdict(@puzzle)
   if not @is_solved() { return }
   @show_all()

@@ -22,6 +22,11 @@ pub fn Sheet.remains(self, possibility: Possibility) -> Bool { not @crossed_out.
 
 // Returns the player's answer, which is the only baby left.
 pub fn Sheet.answer(self, question: Question) -> Baby? {
+  claim every chosen: Baby {
+    (result == some(chosen))
+      == every baby: Baby { @remains(Possibility { question, baby }) == (baby == chosen) }
+  }
+
   ada = @remains(Possibility { question, baby: :ada })
   bo = @remains(Possibility { question, baby: :bo })
   cleo = @remains(Possibility { question, baby: :cleo })
@@ -37,6 +42,14 @@ pub fn Sheet.answer(self, question: Question) -> Baby? {
 pub fn Sheet.toggle(edit self, possibility: Possibility) {
   claim @remains(possibility) != (old self).remains(possibility)
 
+  spec was_last = (old self).answer(possibility.question) == some(possibility.baby)
+  claim every other: Possibility {
+    if other != possibility {
+      @remains(other)
+        == ((old self).remains(other) or (was_last and other.question == possibility.question))
+    }
+  }
+
   if not @remains(possibility) {
     _ = @crossed_out.swap_remove(possibility)
     return
@@ -48,6 +61,16 @@ pub fn Sheet.toggle(edit self, possibility: Possibility) {
 
 // Crosses out the question's other babies. Choosing the same one again brings them back.
 pub fn Sheet.choose(edit self, possibility: Possibility) {
+  // The other questions are left alone, even for the same baby.
+  claim every other: Possibility {
+    @remains(other)
+      == if other.question != possibility.question {
+        (old self).remains(other)
+      } else {
+        other == possibility or (old self).answer(other.question) == some(possibility.baby)
+      }
+  }
+
   Possibility { question, baby } = possibility
   was_chosen = @answer(question) == some(baby)
   @reopen(question)
@@ -68,6 +91,8 @@ pub fn Sheet.verdict(self, night: Puzzle) -> Verdict {
   claim (result is :right) == every question: Question, baby: Baby {
     @remains(Possibility { question, baby }) == (baby == night.answer(question))
   }
+
+  claim (result is :unfinished) == any question in Question.all { @answer(question) is none }
 
   if Question.all.any(question => @answer(question) is none) { return :unfinished }
   if Question.all.all(question => @answer(question) == some(night.answer(question))) {
