@@ -77,12 +77,14 @@ fn after_reading(words: [Text], world: World) -> List<World> {
   if is_true { [world] } else { [] }
 }
 
+fn notes_on(screen: Str) -> List<List<Text>> {
+  screen.lines().filter(line => line.contains("m Mom ") or line.contains("m Dad ")).map(words_of)
+}
+
 // Returns each set of answers that the notes on the screen allow.
 fn possible_answers(screen: Str) -> List<List<Text>> {
   var worlds = every_world()
-  for line in screen.lines() {
-    if not line.contains("m Mom ") and not line.contains("m Dad ") { continue }
-    words = words_of(line)
+  for words in notes_on(screen) {
     worlds = Set.of(worlds.flat_map(world => after_reading(words, world))).keys()
   }
 
@@ -114,6 +116,32 @@ fn follow_hint(terminal: net.Conn, edit screen: tui.Pane, truth: [Text]) {
 
   terminal.add("x".bytes)
   _ = wait_for(terminal, edit screen, "how to play")
+}
+
+// Reads the row under the cribs of a solved night.
+fn replayed(screen: Str) -> World {
+  words = words_of(screen.lines()[4].replace("│", " "))
+  World {
+    answers: words.filter(word => babies.has(word)),
+    sleepers: words.filter(word => colors.has(word)),
+  }
+}
+
+// Steps back through the replay, and checks that each note's words are true of it.
+fn check_replay(terminal: net.Conn, edit screen: tui.Pane, notes: [List<Text>], truth: [Text]) {
+  var moments = List<World>()
+  for at in reverse 0..notes.size {
+    terminal.add(if moments.is_empty() { "\r".bytes } else { "\x1b[A".bytes })
+    moments.insert(0, replayed(wait_for(terminal, edit screen, "Note {at + 1} of")))
+  }
+
+  if moments[notes.size - 1].answers != truth { panic("the replay doesn't end with {truth}") }
+  for at, words in notes {
+    before = if at == 0 { every_world() } else { [moments[at - 1]] }
+    if not before.any(world => after_reading(words, world).has(moments[at])) {
+      panic("note {at + 1} isn't true of the replay: {words.join(" ")}")
+    }
+  }
 }
 
 // Starts from the first name, which is where the cursor is on a new night.
@@ -154,6 +182,7 @@ fn play(level: Str, night: Size, uses_hints: Bool) {
 
   terminal.add("a".bytes)
   _ = wait_for(terminal, edit screen, "Good morning!")
+  check_replay(terminal, edit screen, notes_on(shown), truth)
   terminal.add("q".bytes)
 
   // Read to the end, since it can't end while the terminal's buffer is full.
