@@ -95,11 +95,18 @@ pub fn Game.selected_row(self) -> Size? {
 pub fn Game.select_row(edit self, row: Size) { @bookmark = @shown()[row] }
 
 pub fn Game.narrow(edit self, facet: Facet, is_forward: Bool) {
+  // The list goes by the filter again, and not by a hint.
+  claim every at in 0..@puzzle.notes.size {
+    @is_listed(at) == is_wanted(@filter, @puzzle.notes[at])
+  }
+
   @filter.turn(facet, is_forward)
   @shows_hint = false
 }
 
 pub fn Game.show_all(edit self) {
+  claim every at in 0..@puzzle.notes.size { @is_listed(at) }
+
   @filter = Filter {}
   @shows_hint = false
 }

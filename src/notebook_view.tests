@@ -1,8 +1,9 @@
 import extra/tui { Frame }
+import ./dealer { Level }
+import ./events { Event }
 import ./puzzle { Puzzle }
 import ./samples { history_of, notes_of, short_night }
-import ./screens { down, keys_to_choose, play, render }
-import ./events { Event }
+import ./screens { down, keys_to_choose, notes_on, play, render }
 
 const page_down = "\x1b[6~"
 
@@ -75,4 +76,47 @@ test "on a screen that's too short for the neighbors, Page Down reaches the rest
 test "without the headings, the open note is the one that's highlighted" {
   highlighted = ui.highlighted_text(play(wordy_game(), [down, "\r"], (80, 16))).lines()
   expect highlighted.size == 2 and highlighted[1].starts_with("2  9:40 pm Dad")
+}
+
+// What the filter bar offers for each facet, in order.
+const offers: List<List<Text>> = [
+  ["any", "window", "middle", "door"],
+  ["any", "red", "yellow", "green", "blue", "purple"],
+  ["any", "9 pm", "10 pm", "11 pm", "12 am", "1 am", "2 am", "3 am", "4 am", "5 am"],
+  ["any", "Mom", "Dad"],
+]
+
+// Goes by what a player can read of the note.
+fn reads_as(game: Game, at: Size, chosen: [Text]) -> Bool {
+  words = in_full(game, at).lower_ascii().split_in(ascii_set(" .,:-'!?")).map(word => copy word)
+  [crib, sleeper, hour, parent] = chosen else panic("there are four facets")
+  (crib == "any" or words.has(crib))
+    and (sleeper == "any" or words.has(sleeper))
+    and (hour == "any" or hour == "{words[1]} {words[3]}")
+    and (parent == "any" or parent.lower_ascii() == words[4])
+}
+
+test "the list has just the notes that read as the filter bar says" (
+  level: Level,
+  turns: List<(Facet, Bool)>,
+  is_narrow: Bool,
+  starts_from_hint: Bool,
+) {
+  var game = Game.deal(level, 1), session = ui.Session.new((if is_narrow { 50 } else { 80 }, 130))
+  var places = [0; 4]
+  if starts_from_hint { session.send_keys("i") }
+  for (facet, is_forward) in turns.first_items(12) {
+    index = Int(facet)
+    session.send_keys((if is_forward { "cshp" } else { "CSHP" })[index..index + 1])
+    places[index] = (places[index] + if is_forward { 1 } else { -1 }).floor_mod(offers[index].size)
+    chosen = List.filled_by(4, each => offers[each][places[each]])
+
+    screen = render(edit session, edit game).text()
+    for at, label in ["[c]rib", "[s]leeper", "[h]our", "[p]arent"] {
+      expect screen.contains("{label}: {chosen[at]}")
+    }
+
+    numbers = List.filled_by(game.notes().size, at => at + 1)
+    expect notes_on(screen) == numbers.filter(number => reads_as(game, number - 1, chosen))
+  }
 }
