@@ -162,6 +162,12 @@ test "a solved night stays solved" {
 test "the morning says who is still hungry, and counts each hint once" {
   expect screen_after([right_answers, "a"]).contains("without a hint. Now Ada and Cleo would")
   expect screen_after(["ii", right_answers, "a"]).contains("with 1 hint.")
+  expect screen_after(["iix".repeat(8), "a"]).contains("with 8 hints.")
+}
+
+test "the hungry babies are the two who had no bottle, at every moment of the replay" {
+  screen = screen_after([right_answers, "a", up.repeat(each(0..8))])
+  expect screen.contains("Now Ada and Cleo would")
 }
 
 test "the help fits on the screen, and leaves the game as it was" {
@@ -180,6 +186,23 @@ test "another night starts afresh, at the level that's chosen" {
   screen = screen_after(["cxi", "n3"])
   expect screen.contains("sleepless night") and screen.contains("Last night's 36 notes")
   expect not screen.contains("×") and not screen.contains("*")
+}
+
+test "the level and number in the title are enough to play a night again" {
+  var game = Game(:quiet, 1, short_puzzle()), session = ui.Session.new((80, 24))
+  level = each(Level.all)
+  session.send_keys("n{Int(level) + 1}")
+  title = render(edit session, edit game).text().lines()[0]
+  (_, some(digits)) = title.cut_text("{level.name} night ") else panic("the title is {title}")
+  number = Size(digits.trim().to_int() else panic("the title is {title}"))
+  expect game.notes() == dealer.deal(level, number).notes
+}
+
+test "the night in the README is still restless night 1" {
+  screen = play(Game.deal(:restless, 1), [], (96, 40)).text()
+  expect screen.contains(" 6 11:07 pm Mom The one in blue is Ada. I'd know that hiccup anywhere.")
+  expect screen.contains("12  1:21 am Mom Changed the one in blue into red. Don't ask.")
+  expect screen.contains("22  5:10 am Dad The one in red has gone sideways in the window crib.")
 }
 
 test "q quits from anywhere" {
@@ -272,7 +295,10 @@ test "without a hint, only the notes' words tell one set of answers from another
   second = game_of(renamed, history_from(start, renamed))
 
   allowed = every_move.filter(keys => keys != "i")
-  moves = choices.first_items(40).map(choice => allowed[choice % allowed.size])
+
+  // The sheet may start out right for just the first night, which mustn't show before `a`.
+  moves = [each("", right_answers)]
+    + choices.first_items(40).map(choice => allowed[choice % allowed.size])
   for (one, other) in side_by_side(first, second, moves, (if is_narrow { 77 } else { 80 }, 24)) {
     expect without_names(one) == without_names(other)
   }
