@@ -30,19 +30,33 @@ A night is `quiet` (14 notes), `restless` (24) or `sleepless` (36). On the last 
 
 ## How sure it is
 
-**Proved:**
+**Proved,** of the game's state. No proof reaches the screen, the keys or the English:
 - Each baby is in exactly one crib at every moment.
-- An answer sheet is judged right exactly when all four answers are the true ones, and the replay stays locked until then.
-- There's a hint to find until the sheet is right. It's about a name that isn't crossed out yet, and never about a true answer.
+- An answer sheet is judged right exactly when all four answers are the true ones. Handing in a wrong one changes nothing but the verdict.
+- Each question always has a name left, and marking one question leaves the others alone.
+- The replay stays locked until a right sheet is handed in. Then it's the nursery just after the open or selected note, however the list is narrowed, or the morning if the list is empty.
+- No code outside src/puzzle.stet can get a moment of the real night without a right sheet. It can get the answers, and those are the same for any two nights with the same notes.
+- Asking for a hint gives one until the sheet is right. The hint that the game keeps is about a name that isn't crossed out yet, and never about a true answer.
+- The list has exactly the notes that match the filter, or the hint's notes, in order. `is_wanted` in src/filter.stet says what matches.
 - Narrowing to one crib never hides a note that puts a different baby there. Narrowing to one sleeper never hides a note that puts it on a different baby.
+- Opening a note opens the selected one, and it steps through the whole night, whatever the filter hides. Drawing its neighbors is only tested.
 
-**Checked each time,** with a solver that's proved to overlook no way that the night could have gone:
+The compiler also keeps the screen's code from asking for an answer.
+
+**Checked each time,** with a solver that's proved to overlook no way that the night could have gone. The game is proved to hold no night or hint that would fail these:
 - Before a night is played, that every note is true, and that the notes allow just one answer to each question.
 - Before a hint is shown, that its notes rule the name out, whichever of the other notes you believe.
 
 Those are about what a note means, which `allows` in src/events.stet defines.
 
-**Only tested:** that a note's English says what it means, that dealing a night and finding a hint finish and pass those checks, that a night comes out by following threads, that a hint doesn't mislead when it's read by itself, which notes each filter matches, opening a note, and the screen and keys. test/run.stet plays 123 nights of the built game from the screen alone, with a solver of its own that reads the English.
+**Only tested:**
+- That dealing a night and finding a hint finish, and pass those checks. The proofs say nothing of a call that panics.
+- That a night comes out by following threads, and never without the sleepers, and that a hint doesn't mislead when it's read by itself.
+- That a note's English says what it means, and that the filters go by those words and by the clock.
+- That the keys do what they should, and that the screen, narrow or wide, shows the game's list, marks, hint and replay, and the whole of an open note's neighbors.
+- That an unsolved night's screen gives nothing away. The same keys are pressed on two nights with different histories, and on two with different answers.
+
+test/run.stet plays 123 nights of the built game from the screen alone, with a solver of its own that reads the English, and checks each note against the replay.
 
 ## The code
 
