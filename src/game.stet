@@ -4,7 +4,7 @@ import ./filter { Facet, Filter, is_wanted }
 import ./hints { Hint, is_sound }
 import ./notes { Note, is_rising }
 import ./nursery { Nursery }
-import ./puzzle { Puzzle }
+import ./puzzle { Puzzle, Question }
 import ./sheet { Possibility, Sheet, Verdict, possibilities }
 
 // A random night's number is short enough to tell a friend.
@@ -142,13 +142,24 @@ pub fn Game.move_cursor(edit self, steps: Int) {
   @cursor = (@cursor + steps).floor_mod(possibilities.size)
 }
 
+// Whether the two sheets have the same marks for every question but this one.
+spec fn differ_only_in(question: Question, one: Sheet, other: Sheet) -> Bool {
+  every each: Possibility {
+    each.question == question or one.remains(each) == other.remains(each)
+  }
+}
+
 pub fn Game.choose(edit self) {
+  claim differ_only_in(@under_cursor().question, @sheet, old @sheet) and @verdict is none
+
   var marked = copy @sheet
   marked.choose(@under_cursor())
   @set_sheet(marked)
 }
 
 pub fn Game.cross_out(edit self) {
+  claim differ_only_in(@under_cursor().question, @sheet, old @sheet) and @verdict is none
+
   var marked = copy @sheet
   marked.toggle(@under_cursor())
   @set_sheet(marked)
