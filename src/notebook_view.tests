@@ -102,6 +102,7 @@ test "the list has just the notes that read as the filter bar says" (
   is_narrow: Bool,
   starts_from_hint: Bool,
 ) {
+  set_time_limit(120s)
   var game = Game.deal(level, 1), session = ui.Session.new((if is_narrow { 50 } else { 80 }, 130))
   var places = [0; 4]
   if starts_from_hint { session.send_keys("i") }

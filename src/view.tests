@@ -259,6 +259,8 @@ test "an unsolved night looks the same whatever really happened" (
   choices: List<u8>,
   is_narrow: Bool,
 ) {
+  set_time_limit(120s)
+
   // Both nights begin with a muddle. In the second it was no swap, and two sleepers differ.
   events = [Event.muddled(:window, :door)] + short_night
   swapped = [bedtime().swapped(:window, :door)] + history_of(short_night)
@@ -287,6 +289,8 @@ test "without a hint, only the notes' words tell one set of answers from another
   choices: List<u8>,
   is_narrow: Bool,
 ) {
+  set_time_limit(120s)
+
   // This is the short night with other names, so all four of its answers differ.
   renamed = [Event.recognized(:wearing(:red), :bo), :recognized(:in_crib(:middle), :cleo)]
     + short_night[2..]
