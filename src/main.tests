@@ -48,3 +48,11 @@ test "a night that doesn't exist is refused" {
   Env.arguments = ["--night", each("-1", "last", "99999999999999999999")]
   expect main() == 2
 }
+
+test "Esc and then q quits, even if they arrive together" {
+  run_as_written()
+  Stdin.after(1s, "\r")
+  Stdin.after(2s, "\x1bq")
+  Stdin.after(3s, "\x03")  // This ends the program if the q was lost.
+  expect main() == 0
+}
