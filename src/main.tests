@@ -2,6 +2,8 @@
 import sockets { FakeSignals }
 import system { FakeEnv, FakeLog, FakeStdin, FakeStdout }
 import unix { FakeTerminal }
+import extra/tui { Pane, Run }
+import ./screens { down, end, escape, right }
 
 with Env = FakeEnv.new(),
   Log = FakeLog.new(),
@@ -55,4 +57,28 @@ test "Esc and then q quits, even if they arrive together" {
   Stdin.after(2s, "\x1bq")
   Stdin.after(3s, "\x03")  // This ends the program if the q was lost.
   expect main() == 0
+}
+
+// Plays a night, with a second between the groups of keys, and returns the last screen.
+fn screen_after(groups: [Str]) -> List<List<Run>> {
+  Env.arguments = ["--night", "1"]
+  Stdout.out = []
+  for at, keys in groups { Stdin.after(1s * (at + 1), keys) }
+  Stdin.after(1s * (groups.size + 1), "q")
+  expect main() == 0
+
+  leave_full_screen = "\x1b[?1049l"
+  var pane = Pane.new(80, 24, 0)
+  _ = pane.push(Stdout.out.cut_bytes(leave_full_screen).0)
+  pane.frame(0).runs()
+}
+
+const some_keys: List<Text> =
+  "c S x a i ? n".words().map(key => copy key) + [" ", "\t", "\r", escape, down, right, end]
+
+// tmux and slow links pass on in one piece what was typed a key at a time.
+test "two keys do the same whether they arrive together or apart" {
+  run_as_written()
+  (start, first, second) = (each("p", "p\r"), each(some_keys), each(some_keys))
+  expect screen_after([start, first + second]) == screen_after([start, first, second])
 }
