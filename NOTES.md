@@ -31,4 +31,5 @@
   starred, until its name is crossed out. Asking again repeats it, and doesn't count as another.
 - Read as if they were the whole night, a hint's notes still allow the true answers.
 - Asking for a hint when the sheet is already right hands it in.
+- Esc and a quick second key are two keys, so Alt and a key reads as Esc and that key.
 - Nothing is saved. A night's level and number are enough to play it again.

@@ -20,7 +20,7 @@ pub fn render(edit session: ui.Session, edit game: Game) -> Frame {
 pub fn play(take game: Game, groups: [Str], size: (Int, Int) = (80, 24)) -> Frame {
   var session = ui.Session.new(size)
   for keys in groups {
-    session.send_keys(keys)
+    session.send_keys(keys, uses_alt: view.options.uses_alt)
     _ = render(edit session, edit game)
   }
 

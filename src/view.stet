@@ -9,6 +9,10 @@ import ./nursery { Baby }
 import ./sheet_view
 import ./style { faint, key_style, strong }
 
+// The game has no Alt keys. tmux or a slow link may send Esc along with the next key, and that pair
+// has to count as two keys.
+pub const options = ui.Options { uses_alt: false }
+
 const playing_keys: List<(Text, Text)> = [
   ("Enter", "open"),
   ("←→", "name"),
