@@ -61,6 +61,12 @@ test "an open note's neighbors fit at every width, whatever the status says" {
   }
 }
 
+test "neighbors that only just fit are shown whole" {
+  var game = Game.deal(:sleepless, 0)
+  game.select_row(20)
+  expect panel_text(play(game, ["\r"], (50, 18))).ends_with(in_full(game, 21))
+}
+
 test "on a screen that's too short for the neighbors, Page Down reaches the rest" {
   var game = wordy_game()
   game.select_row(10)
