@@ -30,19 +30,30 @@ fn wordy_game() -> Game {
   Game(:quiet, 1, Puzzle.new(notes, history_of(events)) catch flaw { panic("it's {flaw}") })
 }
 
-// Opens the first note, steps through the night, and expects the whole of each note's neighbors.
-fn expect_neighbors(take game: Game, size: (Int, Int)) {
-  var session = ui.Session.new(size)
+// Whether the panel has the whole of this note and of both its neighbors.
+fn shows_neighbors(frame: Frame, game: Game, at: Size) -> Bool {
+  before = if at == 0 { "Nothing came before." } else { in_full(game, at - 1) }
+  after = if at + 1 == game.notes().size { "Then it was morning." } else { in_full(game, at + 1) }
+  panel_text(frame).replace(" Just after ", " ").contains("{before} {in_full(game, at)} {after}")
+}
+
+// Opens the first note, steps through the night, and returns the screen at each note.
+fn open_each(take game: Game, size: (Int, Int)) -> List<Frame> {
+  var session = ui.Session.new(size), frames = List<Frame>()
   game.show_all()
   game.select_row(0)
   for at in 0..game.notes().size {
     session.send_keys(if at == 0 { "\r" } else { down })
-    text = panel_text(render(edit session, edit game)).replace(" Just after ", " ")
-    before = if at == 0 { "Nothing came before." } else { in_full(game, at - 1) }
-    after = if at + 1 == game.notes().size { "Then it was morning." } else { in_full(game, at + 1) }
-    expect text.starts_with("Note {at + 1} of ")
-    expect text.contains("{before} {in_full(game, at)} {after}")
+    frame = render(edit session, edit game)
+    expect panel_text(frame).starts_with("Note {at + 1} of ")
+    frames.push(frame)
   }
+
+  frames
+}
+
+fn expect_neighbors(game: Game, size: (Int, Int)) {
+  for at, frame in open_each(game, size) { expect shows_neighbors(frame, game, at) }
 }
 
 test "an open note shows the whole of both neighbors, on a narrow or short screen too" {
@@ -65,6 +76,22 @@ test "neighbors that only just fit are shown whole" {
   var game = Game.deal(:sleepless, 0)
   game.select_row(20)
   expect panel_text(play(game, ["\r"], (50, 18))).ends_with(in_full(game, 21))
+}
+
+type Columns = Int where 50 <= it <= 100
+
+test "an open note says to press Page Down just when part of a neighbor is out of sight" (
+  level: Level,
+  number: Size,
+  columns: Columns,
+) {
+  set_time_limit(120s)
+  game = Game.deal(level, number)
+  for rows in 14..=22 {
+    for at, frame in open_each(game, (columns, rows)) {
+      expect frame.text().contains("PgDn for more") != shows_neighbors(frame, game, at)
+    }
+  }
 }
 
 test "on a screen that's too short for the neighbors, Page Down reaches the rest" {
