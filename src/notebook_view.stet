@@ -92,8 +92,11 @@ fn open_note(edit game: Game, columns: Size, rows: Size, is_narrow: Bool) {
         with_headings(game, 2)
       } else if rows_around(game, 1, columns) + heading_rows <= room {
         with_headings(game, 1)
-      } else {
+      } else if must_scroll {
         ui.scroll("note {at}", takes_focus: false, () => without_headings(game))
+      } else {
+        // A scroll bar would take a column, and then the notes might not fit after all.
+        without_headings(game)
       }
     },
   )
