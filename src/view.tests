@@ -138,6 +138,11 @@ test "the screen says the whole of each hint, and lists and stars just its notes
   }
 }
 
+test "a hint of 22 notes is said to its end" {
+  screen = play(Game.deal(:sleepless, 16155), ["ix".repeat(5), "i"]).text()
+  expect status_on(screen).contains("When you see why, cross Cleo out.")
+}
+
 test "hints alone get a player to the morning" {
   expect screen_after(["ix".repeat(8), "i"]).contains("Good morning!")
 }
