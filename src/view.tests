@@ -1,7 +1,8 @@
 import extra/tui { Frame }
 import ./dealer { Level }
 import ./events { Event }
-import ./nursery { Nursery }
+import ./notes { Note }
+import ./nursery { Crib, Nursery }
 import ./puzzle { Puzzle }
 import ./samples {
   bedtime, history_from, history_of, notes_of, nursery_of, short_night, short_puzzle,
@@ -117,8 +118,8 @@ fn status_on(screen: Str) -> Text {
   status.words().list().join(" ")
 }
 
-test "the screen says the whole of each hint, and lists and stars just its notes" {
-  var game = Game.deal(each(Level.all), 1)
+// Takes all eight hints, and reads each of them on screens of several widths.
+fn expect_whole_hints(take game: Game) {
   for _ in 0..8 {
     game.ask_for_hint()
     Hint { rules_out, notes } = game.hint else panic("the hints ran out")
@@ -126,7 +127,7 @@ test "the screen says the whole of each hint, and lists and stars just its notes
     place = ["window crib", "middle crib", "door crib", "early bottle"][Int(rules_out.question)]
     name = rules_out.baby.title
     for columns in [50, 77, 78, 96] {
-      tall = play(game, [], (columns, 80)).text()
+      tall = play(game, [], (columns, 130)).text()
       expect notes_on(tall) == numbers and tall.count("*") == numbers.size
 
       status = status_on(play(game, [], (columns, 24)).text())
@@ -136,6 +137,25 @@ test "the screen says the whole of each hint, and lists and stars just its notes
 
     game.cross_out()
   }
+}
+
+test "the screen says the whole of each hint, and lists and stars just its notes" {
+  expect_whole_hints(Game.deal(each(Level.all), 1))
+}
+
+// Each hint about this night needs all of its moves.
+fn game_with_moves(count: Size) -> Game {
+  events = [Event.recognized(:in_crib(:window), :ada), :recognized(:in_crib(:middle), :bo)]
+    + List.filled(count, Event.shifted(:toward_door))
+    + [Event.bottle(:in_crib(Crib.all[(count + 1) % 3]))]
+  notes = events.map(event => Note { time: 0, parent: :mom, event })
+  Game(:quiet, 1, Puzzle.new(notes, history_of(events)) catch flaw { panic("it's {flaw}") })
+}
+
+// The longest night has 36 notes.
+test "the screen says the whole of a hint of any length" {
+  set_time_limit(120s)
+  expect_whole_hints(game_with_moves(each(0..=33)))
 }
 
 test "a hint of 22 notes is said to its end" {
