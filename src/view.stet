@@ -67,7 +67,7 @@ fn play_area(edit game: Game, is_narrow: Bool) {
   sheet_view.show(edit game, is_narrow)
   notebook_view.show(edit game, is_narrow)
   ui.column(padding: (1, 0), () => {
-    ui.column(height: if is_narrow { :fit } else { :fixed(2) }, () => ui.text(status(game)))
+    status_area(game)
     key_line(if game.is_solved() { solved_keys[..] } else { playing_keys[..] })
   })
 
@@ -81,6 +81,14 @@ fn title_bar(game: Game) {
     ui.label("Which Baby Was That", style: strong)
     ui.spacer()
     ui.label("{game.level.name} night {game.number}", style: faint)
+  })
+}
+
+// It grows with its words, but keeps two rows for a short status, so that the notes seldom move.
+fn status_area(game: Game) {
+  ui.row(() => {
+    ui.column(width: :fixed(0), height: :fixed(2), () => {})
+    ui.text(status(game), width: :fill)
   })
 }
 
