@@ -4,6 +4,8 @@
 - Is every move and change of clothes written down? The spec doesn't say, but nothing could be
   deduced otherwise, so here it is. A parent may still be unsure which way two babies went back.
 - Can several babies have had the early bottle? Here exactly one has.
+- Should taking a choice back restore the crosses that were there before? Here it clears that
+  question, so trying a name out costs a cross. The sheet would have to keep choices apart from crosses.
 
 ## Rules that must always hold
 1. Every note is true of the night that really happened.
@@ -25,6 +27,7 @@
 - An open note has two neighbors on each side on a roomy screen, and otherwise one. If those don't
   fit, the headings go and the open note is highlighted. If they still don't, PgUp and PgDn scroll.
 - Each question always has a name left. Crossing out the last one brings the others back.
+- Choosing a name replaces that question's crosses. Choosing the only one left brings all three back.
 - Choosing a baby for one crib doesn't cross them out for the others.
 - A wrong answer costs nothing, and doesn't say which part is wrong.
 - A hint goes by the player's sheet, so it argues against a wrong choice. It stays, with its notes

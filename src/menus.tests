@@ -21,12 +21,12 @@ fn is_true(sentence: Str, key: Str, at: Size, earlier: Str) -> Bool {
   (before, after) = (names_left([earlier]), names_left([earlier, key]))
   alone = List.filled_by(3, each => each == at)
   match sentence {
-    "Choose that name, or cross it out" => if key == " " {
-      before == alone or after == alone
-    } else {
-      after[at] != before[at]
-    }
-    "Press again to undo" => names_left([earlier, key, key]) == before
+    "Choose that name" => before == alone or after == alone
+    "If it's the only one left, all three come back" => before != alone or not after.has(false)
+    "Cross it out, or bring it back" => before == alone
+      or after == List.filled_by(3, each => if each == at { not before[at] } else { before[each] })
+    "Crossing out the only one left brings the others back" =>
+      before != alone or after == List.filled_by(3, each => each != at)
     else => panic("no test says what this means: {sentence}")
   }
 }
