@@ -6,6 +6,12 @@
 - Can several babies have had the early bottle? Here exactly one has.
 - Should taking a choice back restore the crosses that were there before? Here it clears that
   question, so trying a name out costs a cross. The sheet would have to keep choices apart from crosses.
+- How long may a hint be? It's a whole argument that ignores what's already crossed out, so on a
+  sleepless night it's usually about 7 notes, and can be 22 of the 36. It could give one step instead.
+- Should narrowing to a sleeper show the note that takes it off, if that note names only a crib? Here
+  it's hidden, as note 11 is for red on sleepless night 1. Showing it would tell more than its words do.
+- Should a screen that's too short say so, or get a smaller layout? Here parts are just cut off. At 80
+  by 11 the names under the cribs are gone, and an open note has no room at all.
 
 ## Rules that must always hold
 1. Every note is true of the night that really happened.
@@ -18,8 +24,8 @@
 
 ## Other rules that a player would notice
 - The family has one sleeper of each of five colors, and a change is always into one that nobody has on.
-- A night runs from 9 pm to 6 am. No note names a baby after 3 am, and the bottle comes after 4 am,
-  with at least one move still to come.
+- A night runs from 9 pm to 6 am. No note names a baby after 3 am, and the bottle comes at 4 am
+  or later, with at least one move still to come.
 - A night comes out by following cribs and sleepers and by elimination, and never without the
   sleepers. It's never necessary to argue from which sleepers were free.
 - No sentence appears twice in a night, and small talk names no crib, color or baby.

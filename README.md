@@ -14,7 +14,7 @@ Every note is true, and every move and change of clothes is written down. Find a
     tmp/main                                # a random quiet night
     tmp/main --level restless --night 1     # the same night every time
 
-A night is `quiet` (14 notes), `restless` (24) or `sleepless` (36). On the last two, a parent sometimes isn't sure who went back where. The game looks best at 80 by 24 or more, and fits down to 50 columns.
+A night is `quiet` (14 notes), `restless` (24) or `sleepless` (36). On the last two, a parent sometimes isn't sure who went back where. The game looks best at 80 by 24 or more, and fits down to 50 columns. With fewer than 16 rows, parts of it may be cut off.
 
 | Key | What it does |
 |-|-|
@@ -38,10 +38,10 @@ A night is `quiet` (14 notes), `restless` (24) or `sleepless` (36). On the last 
 - Once a night is dealt, src/puzzle.stet gives out no moment of what really happened without a right sheet. It does give out the answers, and those are the same for any two nights with the same notes.
 - Asking for a hint gives one until the sheet is right. The hint that the game keeps is about a name that isn't crossed out yet, and never about a true answer.
 - The list has exactly the notes that match the filter, or the hint's notes, in order. `is_wanted` in src/filter.stet says what matches.
-- Narrowing to one crib never hides a note that puts a different baby there. Narrowing to one sleeper never hides a note that puts it on a different baby.
+- Narrowing to one crib never hides a note that puts a different baby there. Narrowing to one sleeper never hides a note that puts it on a different baby, but may hide one that takes it off.
 - Opening a note opens the selected one, and it steps through the whole night, whatever the filter hides. Drawing its neighbors is only tested.
 
-The compiler also keeps the screen's code from asking for an answer.
+The compiler also keeps the screen's code from asking for an answer outright. It could still work one out from the notes.
 
 **Checked each time,** with a solver that's proved to overlook no way that the night could have gone. The game is proved to hold no night or hint that would fail these:
 - Before a night is played, that every note is true, and that the notes allow just one answer to each question.
@@ -53,7 +53,7 @@ Those are about what a note means, which `allows` in src/events.stet defines.
 - That dealing a night and finding a hint finish, and pass those checks. The proofs say nothing of a call that panics.
 - That a night comes out by following threads, and never without the sleepers, and that a hint doesn't mislead when it's read by itself.
 - That a note's English says what it means, and that the filters go by those words and by the clock.
-- That the keys do what they should, and that the screen, narrow or wide, shows the game's list, marks, hint and replay, and the whole of an open note's neighbors.
+- That the keys do what they should, even when two arrive together, and that the screen, narrow or wide, shows the game's list, marks, hint and replay, and the whole of an open note's neighbors.
 - That an unsolved night's screen gives nothing away. The same keys are pressed on two nights with different histories, and on two with different answers.
 
 test/run.stet plays 123 nights of the built game from the screen alone, with a solver of its own that reads the English, and checks each note against the replay.
