@@ -4,8 +4,6 @@
 - Is every move and change of clothes written down? The spec doesn't say, but nothing could be
   deduced otherwise, so here it is. A parent may still be unsure which way two babies went back.
 - Can several babies have had the early bottle? Here exactly one has.
-- Should taking a choice back restore the crosses that were there before? Here it clears that
-  question, so trying a name out costs a cross. The sheet would have to keep choices apart from crosses.
 - How long may a hint be? It's a whole argument that ignores what's already crossed out, so on a
   sleepless night it's usually about 7 notes, and can be 22 of the 36. It could give one step instead.
 - Should narrowing to a sleeper show the note that takes it off, if that note names only a crib? Here
@@ -21,6 +19,8 @@
    out the truth, and there's always one while my answers aren't right.
 5. Narrowing never hides a note that matches, and never gives away more than the notes say.
 6. Opening a note shows what really came just before and after it, however the list is narrowed.
+7. Choosing names and then taking the choice back leaves my crosses exactly as they were.
+8. Every question always has a name left, and marking one never changes another.
 
 ## Other rules that a player would notice
 - The family has one sleeper of each of five colors, and a change is always into one that nobody has on.
@@ -32,8 +32,12 @@
 - A crib or sleeper filter matches the notes whose words have that crib or color. Filters combine.
 - An open note has two neighbors on each side on a roomy screen, and otherwise one. If those don't
   fit, the headings go and the open note is highlighted. If they still don't, PgUp and PgDn scroll.
-- Each question always has a name left. Crossing out the last one brings the others back.
-- Choosing a name replaces that question's crosses. Choosing the only one left brings all three back.
+- A choice lies on top of a question's crosses. Space chooses a name, even a crossed one, moves the
+  choice, or takes it back. On a name that crosses alone have left as the only one, it changes no mark.
+- x on the chosen name takes the choice back and crosses that name out. x on another name brings that
+  one back and ends the choice, and what then shows is the question's crosses.
+- If crossing a name out would leave none, the other two come back.
+- Answers and hints go by the marks that show. Space or x puts away the verdict on a wrong answer.
 - Choosing a baby for one crib doesn't cross them out for the others.
 - A wrong answer costs nothing, and doesn't say which part is wrong.
 - A hint goes by the player's sheet, so it argues against a wrong choice. It stays, with its notes

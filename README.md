@@ -23,7 +23,8 @@ A night is `quiet` (14 notes), `restless` (24) or `sleepless` (36). On the last 
 | c, s, h, p | Narrow by crib, sleeper, hour or parent. Capitals go back |
 | Esc | Close a note, or show all the notes again |
 | ← →, Tab | Move along the names under the cribs |
-| Space, x | Choose that name, or cross it out |
+| Space | Choose that name, or take the choice back. Your crosses are kept under it |
+| x | Cross that name out, or bring it back |
 | a | Answer. Once you're right, the cribs replay the night as you move through the notes |
 | i | Get a hint: a few notes that rule out a name |
 | ?, n, q | Help, another night, quit |
@@ -34,6 +35,7 @@ A night is `quiet` (14 notes), `restless` (24) or `sleepless` (36). On the last 
 - Each baby is in exactly one crib at every moment.
 - An answer sheet is judged right exactly when all four answers are the true ones. Handing in a wrong one changes nothing but the verdict.
 - Each question always has a name left, and marking one question leaves the others alone.
+- Choosing a name never changes the crosses under it, and taking the choice back shows exactly those.
 - The replay stays locked until the sheet is right and has been judged, and marking a name never judges it. Once it's unlocked, it shows the nursery just after the open or selected note, however the list is narrowed, or the morning if the list is empty.
 - Once a night is dealt, src/puzzle.stet gives out no moment of what really happened without a right sheet. It does give out the answers, and those are the same for any two nights with the same notes.
 - Asking for a hint gives one until the sheet is right. The hint that the game keeps is about a name that isn't crossed out yet, and never about a true answer.

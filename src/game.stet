@@ -4,8 +4,8 @@ import ./filter { Facet, Filter, is_wanted }
 import ./hints { Hint, is_sound }
 import ./notes { Note, is_rising }
 import ./nursery { Nursery }
-import ./puzzle { Puzzle, Question }
-import ./sheet { Possibility, Sheet, Verdict, possibilities }
+import ./puzzle { Puzzle }
+import ./sheet { Possibility, Sheet, Verdict, differ_only_in, possibilities }
 
 // A random night's number is short enough to tell a friend.
 pub const random_nights = 100_000
@@ -140,13 +140,6 @@ pub fn Game.under_cursor(self) -> Possibility { possibilities[@cursor] }
 // The cursor goes around at each end.
 pub fn Game.move_cursor(edit self, steps: Int) {
   @cursor = (@cursor + steps).floor_mod(possibilities.size)
-}
-
-// Whether the two sheets have the same marks for every question but this one.
-spec fn differ_only_in(question: Question, one: Sheet, other: Sheet) -> Bool {
-  every each: Possibility {
-    each.question == question or one.remains(each) == other.remains(each)
-  }
 }
 
 pub fn Game.choose(edit self) {

@@ -15,8 +15,14 @@ const keys: List<(Text, Text)> = [
   ("c s h p", "Narrow by crib, sleeper, hour or parent. Capitals go back."),
   ("Esc", "Close a note, or show all the notes again."),
   ("← → Tab", "Move along the names under the cribs."),
-  ("Space", "Choose that name. If it's the only one left, all three come back."),
-  ("x", "Cross it out, or bring it back. Crossing out the only one left brings the others back."),
+  (
+    "Space",
+    "Choose that name. On the chosen name, it takes the choice back, and your crosses are as they were.",
+  ),
+  (
+    "x",
+    "Cross it out, or bring it back. That ends any choice. If no name would be left, the other two come back.",
+  ),
   ("a", "Answer. A wrong answer costs nothing."),
   ("i", "Get a hint: a few notes that rule out a name."),
   ("n q", "Start another night, or quit."),

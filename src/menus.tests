@@ -1,7 +1,7 @@
 import ./game { Game }
 import ./nursery { Baby }
 import ./samples { short_puzzle }
-import ./screens { play, right }
+import ./screens { keys_to_choose, play, right }
 
 fn screen_after(groups: [Str]) -> Text { play(Game(:quiet, 1, short_puzzle()), groups).text() }
 
@@ -16,29 +16,41 @@ fn names_left(groups: [Str]) -> List<Bool> {
   Baby.all.map(baby => not screen.contains("×{baby.title}"))
 }
 
-// Each sentence that the help has about marking a name needs its meaning here.
-fn is_true(sentence: Str, key: Str, at: Size, earlier: Str) -> Bool {
-  (before, after) = (names_left([earlier]), names_left([earlier, key]))
+// Each sentence that the help has about marking a name needs its meaning here. `crosses` and then
+// `choice` are the keys that came earlier, and each comes back around to the first name.
+fn is_true(sentence: Str, key: Str, at: Size, crosses: Str, choice: Str) -> Bool {
+  (under, before) = (names_left([crosses]), names_left([crosses, choice]))
+  after = names_left([crosses, choice, right.repeat(at), key])
   alone = List.filled_by(3, each => each == at)
+  is_chosen = not choice.is_empty() and before == alone
   match sentence {
-    "Choose that name" => before == alone or after == alone
-    "If it's the only one left, all three come back" => before != alone or not after.has(false)
+    "Choose that name" => is_chosen or after == alone
+    "On the chosen name, it takes the choice back, and your crosses are as they were" =>
+      not is_chosen or after == under
     "Cross it out, or bring it back" => before == alone
       or after == List.filled_by(3, each => if each == at { not before[at] } else { before[each] })
-    "Crossing out the only one left brings the others back" =>
-      before != alone or after == List.filled_by(3, each => each != at)
+    "That ends any choice" => not is_chosen
+      or under == alone
+      or after == List.filled_by(3, each => each != at and under[each])
+    "If no name would be left, the other two come back" =>
+      before != alone or under != alone or after == List.filled_by(3, each => each != at)
     else => panic("no test says what this means: {sentence}")
   }
 }
 
-test "Space and x do what the help says, whatever has been crossed out" {
+test "Space and x do what the help says, whatever has been crossed out or chosen" {
   (key, name) = each((" ", "Space"), ("x", "x"))
   (_, action) = keys.first_where(row => row.0.words().has(name)) else panic("{name} has no help")
   at = each(0..3)
-
-  // This crosses out any of the names, goes around to the first, and then moves to one.
-  earlier = [each("", "x"), each("", "x"), each("", "x")].join(right) + right.repeat(10 + at)
+  crosses = [each("", "x"), each("", "x"), each("", "x")].join(right) + right.repeat(10)
+  choice = each("", keys_to_choose([each(Baby.all)]) + "\t\t\t")
   for sentence in action.trim_suffix(".").split_text(". ") {
-    expect is_true(sentence, key, at, earlier)
+    expect is_true(sentence, key, at, crosses, choice)
   }
+}
+
+test "the help is whole at 80 by 24" {
+  shown = screen_after(["?"]).replace("│", " ").words().list().join(" ")
+  written = "{rules} {keys.map(((key, action)) => "{key} {action}").join(" ")}"
+  expect shown.contains(written.words().list().join(" "))
 }

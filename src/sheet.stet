@@ -10,15 +10,36 @@ pub data Possibility { question: Question, baby: Baby }
 pub const possibilities: List<Possibility> =
   Question.all.flat_map(question => Baby.all.map(baby => Possibility { question, baby }))
 
-pub type Sheet { crossed_out: Set<Possibility> = Set() }
-  // Each question always has somebody left.
+// A choice lies on top of its question's crosses, and hides them until it's taken back.
+pub type Sheet { crossed_out: Set<Possibility> = Set(), choices: Map<Question, Baby> = Map() }
+  // Each question's crosses leave somebody, so any choice can be taken back.
   claim every question: Question {
     any baby in Baby.all { not @crossed_out.has(Possibility { question, baby }) }
   }
 
 pub fn Sheet.new() -> Sheet { Sheet {} }
 
-pub fn Sheet.remains(self, possibility: Possibility) -> Bool { not @crossed_out.has(possibility) }
+// Goes by the marks that show, where a choice crosses out the other two names.
+pub fn Sheet.remains(self, possibility: Possibility) -> Bool {
+  chosen = @choices.get(possibility.question) else return not @crossed_out.has(possibility)
+  possibility.baby == chosen
+}
+
+// **Each question always has a name left.**
+pub proof fn a_name_is_left(sheet: Sheet, question: Question) {
+  claim any baby in Baby.all { sheet.remains(Possibility { question, baby }) }
+}
+
+// Whether every other question has the same marks on both sheets, even under a choice.
+pub spec fn differ_only_in(question: Question, one: Sheet, other: Sheet) -> Bool {
+  every each: Possibility {
+    if each.question != question {
+      one.remains(each) == other.remains(each)
+        and one.crossed_out.has(each) == other.crossed_out.has(each)
+        and one.choices.get(each.question) == other.choices.get(each.question)
+    }
+  }
+}
 
 // Returns the player's answer, which is the only baby left.
 pub fn Sheet.answer(self, question: Question) -> Baby? {
@@ -38,45 +59,64 @@ pub fn Sheet.answer(self, question: Question) -> Baby? {
   }
 }
 
-// Crosses the possibility out, or brings it back. Crossing out the last one brings the others back.
+// Crosses the possibility out, or brings it back, and ends any choice for its question.
 pub fn Sheet.toggle(edit self, possibility: Possibility) {
   claim @remains(possibility) != (old self).remains(possibility)
+  claim not @choices.has(possibility.question)
+  claim differ_only_in(possibility.question, self, old self)
 
-  spec was_last = (old self).answer(possibility.question) == some(possibility.baby)
-  claim every other: Possibility {
-    if other != possibility {
-      @remains(other)
-        == ((old self).remains(other) or (was_last and other.question == possibility.question))
-    }
-  }
-
-  if not @remains(possibility) {
-    _ = @crossed_out.swap_remove(possibility)
-    return
-  }
-
-  if @answer(possibility.question) is not none { @reopen(possibility.question) }
-  @crossed_out.add(possibility)
-}
-
-// Crosses out the question's other babies. Choosing the same one again brings them back.
-pub fn Sheet.choose(edit self, possibility: Possibility) {
-  // The other questions are left alone, even for the same baby.
-  claim every other: Possibility {
-    @remains(other)
-      == if other.question != possibility.question {
-        (old self).remains(other)
+  // Bringing a name back leaves the other two as they showed. Crossing one out leaves them as they
+  // were under any choice, unless no name would be left, and then both come back.
+  spec rivals =
+    possibilities.filter(each => each.question == possibility.question and each != possibility)
+  claim every rival in rivals {
+    @remains(rival)
+      == if @remains(possibility) {
+        (old self).remains(rival)
       } else {
-        other == possibility or (old self).answer(other.question) == some(possibility.baby)
+        not (old @crossed_out).has(rival) or every each in rivals { (old @crossed_out).has(each) }
       }
   }
 
+  question = possibility.question
+  was_showing = @remains(possibility)
+  choice = @choices.swap_remove(question)
+  if was_showing {
+    if @answer(question) == some(possibility.baby) { @reopen(question) }
+    @crossed_out.add(possibility)
+    return
+  }
+
+  if choice is some(chosen) {
+    @reopen(question)
+    for baby in Baby.all {
+      if baby != chosen { @crossed_out.add(Possibility { question, baby }) }
+    }
+  }
+
+  _ = @crossed_out.swap_remove(possibility)
+}
+
+// Chooses the possibility, even if it's crossed out. Choosing it again takes the choice back.
+pub fn Sheet.choose(edit self, possibility: Possibility) {
+  // **Choosing never changes a cross.**
+  claim identical(@crossed_out, old @crossed_out)
+  claim differ_only_in(possibility.question, self, old self)
+
+  // Just that name shows, or else just what the crosses leave.
+  spec was_chosen = (old @choices).get(possibility.question) == some(possibility.baby)
+  claim @choices.has(possibility.question) != was_chosen
+  claim every each: Possibility {
+    if each.question == possibility.question {
+      @remains(each) == if was_chosen { not @crossed_out.has(each) } else { each == possibility }
+    }
+  }
+
   Possibility { question, baby } = possibility
-  was_chosen = @answer(question) == some(baby)
-  @reopen(question)
-  if was_chosen { return }
-  for other in Baby.all {
-    if other != baby { @crossed_out.add(Possibility { question, baby: other }) }
+  if @choices.get(question) == some(baby) {
+    _ = @choices.swap_remove(question)
+  } else {
+    @choices[question] = baby
   }
 }
 
