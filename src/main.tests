@@ -2,8 +2,8 @@
 import sockets { FakeSignals }
 import system { FakeEnv, FakeLog, FakeStdin, FakeStdout }
 import unix { FakeTerminal }
-import extra/tui { Pane, Run }
-import ./screens { down, end, escape, right }
+import extra/tui { Dimension, Frame, Pane }
+import ./screens { down, end, escape, right, words_of }
 
 with Env = FakeEnv.new(),
   Log = FakeLog.new(),
@@ -60,17 +60,17 @@ test "Esc and then q quits, even if they arrive together" {
 }
 
 // Plays a night, with a second between the groups of keys, and returns the last screen.
-fn screen_after(groups: [Str]) -> List<List<Run>> {
-  Env.arguments = ["--night", "1"]
+fn screen_after(groups: [Str]) -> Frame {
+  if Env.arguments.is_empty() { Env.arguments = ["--night", "1"] }
   Stdout.out = []
   for at, keys in groups { Stdin.after(1s * (at + 1), keys) }
   Stdin.after(1s * (groups.size + 1), "q")
   expect main() == 0
 
   leave_full_screen = "\x1b[?1049l"
-  var pane = Pane.new(80, 24, 0)
+  var pane = Pane.new(Dimension(Terminal.columns), Dimension(Terminal.rows), 0)
   _ = pane.push(Stdout.out.cut_bytes(leave_full_screen).0)
-  pane.frame(0).runs()
+  pane.frame(0)
 }
 
 const some_keys: List<Text> =
@@ -80,5 +80,27 @@ const some_keys: List<Text> =
 test "two keys do the same whether they arrive together or apart" {
   run_as_written()
   (start, first, second) = (each("p", "p\r"), each(some_keys), each(some_keys))
-  expect screen_after([start, first + second]) == screen_after([start, first, second])
+  expect screen_after([start, first + second]).runs() == screen_after([start, first, second]).runs()
+}
+
+fn resize_after(time: Duration, columns: Int, rows: Int) {
+  Terminal.after(time, columns, rows)
+  Signals.after(time, :winch)
+}
+
+test "a window that's too small says so" {
+  run_as_written()
+  (Terminal.columns, Terminal.rows) = each((80, 11), (30, 8), (80, 15), (49, 24))
+  expect words_of(screen_after([]))
+    == "Please make this window at least 50 by 16, or press q to quit."
+}
+
+test "keys do nothing while the window is too small, and then the game is back as it was" {
+  run_as_written()
+  Env.arguments = ["--level", "restless", "--night", "1"]
+  before = screen_after(["xs\r"])
+  resize_after(1500ms, 80, 15)
+  resize_after(5500ms, 49, 24)
+  resize_after(5700ms, 80, 24)
+  expect screen_after(["xs\r", "x", "i", "n", escape]).runs() == before.runs()
 }

@@ -27,6 +27,9 @@ pub fn play(take game: Game, groups: [Str], size: (Int, Int) = (80, 24)) -> Fram
   render(edit session, edit game)
 }
 
+// Returns all that's on the screen, with one space between words.
+pub fn words_of(frame: Frame) -> Text { frame.text().words().list().join(" ") }
+
 // Returns the numbers of the notes on the screen.
 pub fn notes_on(screen: Str) -> List<Int> {
   rows = screen.lines().filter(line => line.contains("m Mom ") or line.contains("m Dad "))
