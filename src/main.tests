@@ -2,8 +2,8 @@
 import sockets { FakeSignals }
 import system { FakeEnv, FakeLog, FakeStdin, FakeStdout }
 import unix { FakeTerminal }
-import extra/tui { Dimension, Frame, Pane }
-import ./screens { down, end, escape, right, words_of }
+import extra/tui { Dimension, Frame, Pane, Run }
+import ./screens { down, end, escape, page_down, right, up, words_of }
 
 with Env = FakeEnv.new(),
   Log = FakeLog.new(),
@@ -103,4 +103,80 @@ test "keys do nothing while the window is too small, and then the game is back a
   resize_after(5500ms, 49, 24)
   resize_after(5700ms, 80, 24)
   expect screen_after(["xs\r", "x", "i", "n", escape]).runs() == before.runs()
+}
+
+type Columns = Int where 50 <= it <= 100
+type Rows = Int where 16 <= it <= 30
+type FewColumns = Int where 1 <= it < 50
+type FewRows = Int where 1 <= it < 16
+type TooSmall = narrow(FewColumns, Rows) | short(Columns, FewRows) | tiny(FewColumns, FewRows)
+
+fn TooSmall.size(self) -> (Int, Int) {
+  match self {
+    :narrow(columns, rows) => (columns, rows)
+    :short(columns, rows) => (columns, rows)
+    :tiny(columns, rows) => (columns, rows)
+  }
+}
+
+fn keys_from(keys: [Text], choices: [u8]) -> Text {
+  choices.first_items(12).map(choice => keys[choice % keys.size]).join("")
+}
+
+// What these do depends on the size: Page Down, the wheel and a click.
+const sized_keys: List<Text> = [page_down, "\x1b[<65;30;12M", "\x1b[<0;30;12M"]
+
+test "a window that's too small has just the message, as far as it fits" (small: TooSmall) {
+  run_as_written()
+  (Terminal.columns, Terminal.rows) = small.size()
+  message = "Please make this window at least 50 by 16, or press q to quit."
+  shown = words_of(screen_after(["?"]))
+  if tui.wrap([Run { text: message }], Size(Terminal.columns)).size <= Terminal.rows {
+    expect shown.replace(" ", "") == message.replace(" ", "")
+  } else {
+    expect message.replace(" ", "").starts_with(shown.replace(" ", "").trim_suffix("…"))
+  }
+}
+
+test "after any spell in a window that's too small, the screen is exactly as it was" (
+  columns: Columns,
+  rows: Rows,
+  small: TooSmall,
+  earlier: List<u8>,
+  meanwhile: List<u8>,
+) {
+  set_time_limit(120s)
+  run_as_written()
+  Env.arguments = ["--level", "sleepless", "--night", "1"]
+  (Terminal.columns, Terminal.rows) = (columns, rows)
+
+  // The list, the help or an open note has been scrolled to begin with.
+  scrolled = each(down.repeat(25) + up, "?{page_down}", "{down}\r{page_down}")
+  keys = scrolled + keys_from(some_keys + sized_keys, earlier)
+  before = screen_after([keys])
+
+  resize_after(1500ms, small.size().0, small.size().1)
+  resize_after(2500ms, columns, rows)
+  expect screen_after([keys, keys_from(some_keys + sized_keys + ["1"], meanwhile)]).runs()
+    == before.runs()
+}
+
+test "the same keys play the same game, however the window is resized between them" (
+  turns: List<(List<u8>, Columns, Rows, TooSmall)>,
+) {
+  set_time_limit(120s)
+  run_as_written()
+
+  // This has room for all the notes, so it doesn't matter where the list was scrolled to.
+  (Terminal.columns, Terminal.rows) = (80, 40)
+  groups = turns.first_items(4).map(turn => keys_from(some_keys, turn.0))
+  unresized = screen_after(groups)
+
+  for at, (_, columns, rows, small) in turns.first_items(4) {
+    resize_after(1s * at + 300ms, small.size().0, small.size().1)
+    resize_after(1s * at + 600ms, columns, rows)
+  }
+
+  resize_after(1s * groups.size + 500ms, 80, 40)
+  expect screen_after(groups).runs() == unresized.runs()
 }

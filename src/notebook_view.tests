@@ -3,9 +3,7 @@ import ./dealer { Level }
 import ./events { Event }
 import ./puzzle { Puzzle }
 import ./samples { history_of, notes_of, short_night }
-import ./screens { down, keys_to_choose, notes_on, play, render }
-
-const page_down = "\x1b[6~"
+import ./screens { down, keys_to_choose, notes_on, page_down, play, render }
 
 // A note as it should read on the screen.
 fn in_full(game: Game, at: Size) -> Text {

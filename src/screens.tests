@@ -11,6 +11,7 @@ pub const right = "\x1b[C"
 pub const left = "\x1b[D"
 pub const escape = "\x1b"
 pub const end = "\x1b[F"
+pub const page_down = "\x1b[6~"
 
 pub fn render(edit session: ui.Session, edit game: Game) -> Frame {
   session.render((edit provider) => with ui.View = edit provider { view.show(edit game) })
