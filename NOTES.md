@@ -8,8 +8,6 @@
   sleepless night it's usually about 7 notes, and can be 22 of the 36. It could give one step instead.
 - Should narrowing to a sleeper show the note that takes it off, if that note names only a crib? Here
   it's hidden, as note 11 is for red on sleepless night 1. Showing it would tell more than its words do.
-- Should a screen that's too short say so, or get a smaller layout? Here parts are just cut off. At 80
-  by 11 the names under the cribs are gone, and an open note has no room at all.
 
 ## Rules that must always hold
 1. Every note is true of the night that really happened.
@@ -21,6 +19,7 @@
 6. Opening a note shows what really came just before and after it, however the list is narrowed.
 7. Choosing names and then taking the choice back leaves my crosses exactly as they were.
 8. Every question always has a name left, and marking one never changes another.
+9. Resizing the window never changes my game.
 
 ## Other rules that a player would notice
 - The family has one sleeper of each of five colors, and a change is always into one that nobody has on.
@@ -44,5 +43,7 @@
   starred, until its name is crossed out. Asking again repeats it, and doesn't count as another.
 - Read as if they were the whole night, a hint's notes still allow the true answers.
 - Asking for a hint when the sheet is already right hands it in.
+- While the window is too small, only q and Ctrl-C act, and not even Ctrl-Z or the mouse. Once it's
+  large enough, the game is back exactly as it was, and scrolled to the same place.
 - Esc and a quick second key are two keys, so Alt and a key reads as Esc and that key.
 - Nothing is saved. A night's level and number are enough to play it again.

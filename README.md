@@ -14,7 +14,7 @@ Every note is true, and every move and change of clothes is written down. Find a
     tmp/main                                # a random quiet night
     tmp/main --level restless --night 1     # the same night every time
 
-A night is `quiet` (14 notes), `restless` (24) or `sleepless` (36). On the last two, a parent sometimes isn't sure who went back where. The game looks best at 80 by 24 or more, and fits down to 50 columns. With fewer than 16 rows, parts of it may be cut off.
+A night is `quiet` (14 notes), `restless` (24) or `sleepless` (36). On the last two, a parent sometimes isn't sure who went back where. The game looks best at 80 by 24 or more, and needs 50 by 16. In a smaller window it says so, and waits until there's room.
 
 | Key | What it does |
 |-|-|
@@ -56,6 +56,7 @@ Those are about what a note means, which `allows` in src/events.stet defines.
 - That a night comes out by following threads, and never without the sleepers, and that a hint doesn't mislead when it's read by itself.
 - That a note's English says what it means, and that the filters go by those words and by the clock.
 - That the keys do what they should, even when two arrive together, and that the screen, narrow or wide, shows the game's list, marks, hint and replay, and the whole of an open note's neighbors.
+- That a window that's too small says so, and that resizing changes nothing in the game.
 - That an unsolved night's screen gives nothing away. The same keys are pressed on two nights with different histories, and on two with different answers.
 
 test/run.stet plays 123 nights of the built game from the screen alone, with a solver of its own that reads the English, and checks each note against the replay.
@@ -69,4 +70,4 @@ test/run.stet plays 123 nights of the built game from the screen alone, with a s
 | threads | Reasoning as a player does, for the dealer and the hints |
 | dealer, wording | Making up a night, and putting it into words |
 | filter, sheet, hints, game | What the player can do |
-| view, sheet_view, notebook_view, menus, style, main | The screen and the keys |
+| view, sheet_view, notebook_view, menus, style, window, main | The screen and the keys |

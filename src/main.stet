@@ -9,6 +9,7 @@ import extra/term_ui as ui
 import ./dealer { Level }
 import ./game { Game, random_nights }
 import ./view
+import ./window { Window }
 
 // Read two sleepy parents' notes, and work out which triplet is in which crib.
 data Options {
@@ -22,10 +23,10 @@ Options is cli.Cli { level as "-l --level", night as "-n --night N" }
 const time_to_stop = 5s
 
 // Takes over the terminal, runs the view until it ends, and then puts the terminal back.
-fn run_on_screen(edit game: Game) -> ui.Ending {
+fn run_on_screen(edit window: Window) -> ui.Ending {
   (ending, received) = terminal.full_screen(time_to_stop, screen => with ScreenIo = screen.io() {
-    ui.run(edit game, view.options, (edit draft, edit provider) => with ui.View = edit provider {
-      view.show(edit draft)
+    ui.run(edit window, view.options, (edit draft, edit provider) => with ui.View = edit provider {
+      draft.show()
     })
   })
 
@@ -36,8 +37,8 @@ fn run_on_screen(edit game: Game) -> ui.Ending {
 
 fn main() -> u8 {
   options = cli.read<Options>("which_baby") catch e { return cli.report(e) }
-  var game = Game.deal(options.level, options.night else Random.below(random_nights))
-  ending = run_on_screen(edit game) catch e {
+  var window = Window(Game.deal(options.level, options.night else Random.below(random_nights)))
+  ending = run_on_screen(edit window) catch e {
     return io.report(1, "which_baby: can't use the terminal: {e}")
   }
 

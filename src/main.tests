@@ -22,6 +22,7 @@ test "q quits, and the terminal is put back" {
 
 test "Ctrl-C isn't a success" {
   run_as_written()
+  (Terminal.columns, Terminal.rows) = each((80, 24), (30, 8))
   Stdin.after(1s, "\x03")
   expect main() == 130
 }
