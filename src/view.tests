@@ -345,3 +345,7 @@ test "a wrong answer costs nothing, and doesn't say which part is wrong" {
     "Not quite: something there doesn't fit the notes. Nobody's awake yet, so take your time. Enter"
   )
 }
+
+test "the key line doesn't break between a and answer" {
+  expect play(Game(:quiet, 1, short_puzzle()), [], (50, 24)).text().contains("a answer")
+}
