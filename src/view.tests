@@ -349,3 +349,11 @@ test "a wrong answer costs nothing, and doesn't say which part is wrong" {
 test "the key line doesn't break between a and answer" {
   expect play(Game(:quiet, 1, short_puzzle()), [], (50, 24)).text().contains("a answer")
 }
+
+test "at any width, each key is on the same row as its word" {
+  (keys, offered) = each(("", playing_keys), ("{right_answers}a", solved_keys))
+  for columns in 50..=100 {
+    screen = play(Game(:quiet, 1, short_puzzle()), [keys], (columns, 24)).text()
+    for (key, action) in offered { expect screen.contains(" {key} {action}") }
+  }
+}
