@@ -43,18 +43,18 @@ pub fn show(edit game: Game) {
   if ui.is_pressed(:char('q')) { ui.quit() }
   ui.with_size((columns, _) => {
     margin = Size(max(columns - widest, 0) / 2)
-    ui.column(height: :fill, padding: (margin, 0), () => page(edit game, columns < narrow_below))
+    ui.column(height: :fill, padding: (margin, 0), () => page(edit game, columns - 2 * margin))
   })
 }
 
-fn page(edit game: Game, is_narrow: Bool) {
+fn page(edit game: Game, columns: Size) {
   title_bar(game)
   if game.menu == some(:help) {
     if menus.help() { game.menu = none }
     return
   }
 
-  play_area(edit game, is_narrow)
+  play_area(edit game, columns)
   if game.menu == some(:another_night) and menus.another_night() is some(choice) {
     match choice {
       :start(level) => game = Game.deal(level, Random.below(random_nights))
@@ -63,12 +63,15 @@ fn page(edit game: Game, is_narrow: Bool) {
   }
 }
 
-fn play_area(edit game: Game, is_narrow: Bool) {
+fn play_area(edit game: Game, columns: Size) {
+  is_narrow = columns < narrow_below
+  text_columns = Size(max(columns - 2, 0))
+  offered = if game.is_solved() { solved_keys[..] } else { playing_keys[..] }
   sheet_view.show(edit game, is_narrow)
   notebook_view.show(edit game, is_narrow)
   ui.column(padding: (1, 0), () => {
     status_area(game)
-    key_line(if game.is_solved() { solved_keys[..] } else { playing_keys[..] })
+    for row in key_rows(offered, text_columns) { ui.styled_text(row, wraps: false) }
   })
 
   if not game.is_solved() and ui.is_pressed(:char('i')) { game.ask_for_hint() }
@@ -128,9 +131,18 @@ fn explain(hint: Hint) -> Text {
   "{subject} out {name} for the {hint.rules_out.question.title.lower_ascii()}. When you see why, cross {name} out."
 }
 
-fn key_line(keys: [(Text, Text)]) {
-  ui.styled_text(keys.flat_map(((key, action)) => [
-    Run { text: key, style: key_style },
-    Run { text: " {action}  ", style: faint },
-  ]))
+// Fills each row with as many keys as fit, each with its word.
+fn key_rows(keys: [(Text, Text)], columns: Size) -> List<List<Run>> {
+  var rows = List<List<Run>>()
+  for (key, action) in keys {
+    pair: List<Run> = [Run { text: key, style: key_style }, Run { text: " {action}", style: faint }]
+    spaced = [Run { text: "  ", style: faint }] + pair
+    if edit rows.last() is some(row) and tui.row_width(row) + tui.row_width(spaced) <= columns {
+      row += spaced
+    } else {
+      rows.push(pair)
+    }
+  }
+
+  rows
 }
