@@ -3,7 +3,7 @@ import ./dealer { Level }
 import ./events { Event }
 import ./puzzle { Puzzle }
 import ./samples { history_of, notes_of, short_night }
-import ./screens { down, keys_to_choose, notes_on, page_down, play, render }
+import ./screens { down, keys_to_choose, notes_on, page_down, play, render, words_of }
 
 // A note as it should read on the screen.
 fn in_full(game: Game, at: Size) -> Text {
@@ -151,4 +151,13 @@ test "the list has just the notes that read as the filter bar says" (
     numbers = List.filled_by(game.notes().size, at => at + 1)
     expect notes_on(screen) == numbers.filter(number => reads_as(game, number - 1, chosen))
   }
+}
+
+test "the least screen has the marks, a hint of 22 notes, and the whole of the selected note" {
+  game = Game.deal(:sleepless, 16155)
+  frame = play(game, ["ix".repeat(5), "i"], (50, 16))
+  expect panel_text(frame).contains("Spit-up. Changed the door-crib baby into red.")
+  expect words_of(frame).contains("When you see why, cross Cleo out.")
+  expect frame.text().lines().count(row => row.contains("Ada") and row.contains("Bo")) >= 4
+  expect frame.text().contains("? help")
 }
