@@ -1,9 +1,12 @@
 import extra/tui { Frame }
 import ./dealer { Level }
 import ./events { Event }
-import ./puzzle { Puzzle }
-import ./samples { history_of, notes_of, short_night }
-import ./screens { down, keys_to_choose, notes_on, page_down, play, render, words_of }
+import ./nursery { Baby }
+import ./puzzle { Puzzle, Question }
+import ./samples { game_with_moves, history_of, notes_of, short_night }
+import ./screens {
+  down, end, escape, keys_to_choose, notes_on, page_down, play, render, up, words_of,
+}
 
 // A note as it should read on the screen.
 fn in_full(game: Game, at: Size) -> Text {
@@ -160,4 +163,92 @@ test "the least screen has the marks, a hint of 22 notes, and the whole of the s
   expect words_of(frame).contains("When you see why, cross Cleo out.")
   expect frame.text().lines().count(row => row.contains("Ada") and row.contains("Bo")) >= 4
   expect frame.text().contains("? help")
+}
+
+// What every screen from 50 by 16 up has to have, while it shows the list.
+fn expect_nothing_cut(frame: Frame, game: Game) {
+  (screen, words) = (frame.text(), words_of(frame))
+  if game.selected_row() is some(row) {
+    expect panel_text(frame).contains(in_full(game, game.shown()[row]))
+  }
+
+  (top, _) = screen.cut_text("[c]rib")
+  expect Question.all.all(question => top.contains(question.title))
+  if not game.is_solved() { expect Baby.all.all(baby => top.count(baby.title) == 4) }
+  if game.verdict is none and game.hint is some(hint) {
+    (_, some(status)) = words.cut_text("╯ Note") else panic("there's no hint in {screen}")
+    expect status.split_in(ascii_set(" ,")).filter_map(word => word.to_int())
+      == hint.notes.map(at => at + 1)
+    expect status.contains("When you see why, cross {hint.rules_out.baby.title} out.")
+  }
+
+  expect screen.contains("[p]arent") and screen.contains("? help")
+  expect screen.lines().all(row => row.contains("Which Baby") or not row.contains("…"))
+}
+
+// Goes down the whole list, and back up.
+fn expect_each_note_whole(take game: Game, size: (Int, Int)) {
+  var session = ui.Session.new(size)
+  count = game.shown().size
+  for keys in List.filled(count, down) + List.filled(count, up) {
+    session.send_keys(keys)
+    frame = render(edit session, edit game)
+    expect_nothing_cut(frame, game)
+  }
+}
+
+test "the longest notes are whole on the shortest screens, beside a hint of any length" {
+  set_time_limit(120s)
+  var game = game_with_moves(each(0..=33))
+  game.ask_for_hint()
+  for size in [(50, 16), (50, 17), (50, 18), (56, 16), (77, 16), (78, 16)] {
+    var session = ui.Session.new(size)
+    session.send_keys(end)
+    session.send_keys(up)
+    frame = render(edit session, edit game)
+    expect_nothing_cut(frame, game)
+  }
+}
+
+test "every note is whole on the least screen, beside a long hint or the morning's greeting" {
+  var game = Game.deal(:sleepless, 16155), session = ui.Session.new((50, 16))
+  session.send_keys(each("", "ix".repeat(5) + "i" + escape, "ix".repeat(8) + "a"))
+  _ = render(edit session, edit game)
+  expect_each_note_whole(game, (50, 16))
+}
+
+type Rows = Int where 16 <= it <= 24
+type Step = press(u8) | resize(Columns, Rows)
+
+const list_keys: List<Text> = "c s h p i ix a".words().map(key => copy key) + [
+  " ",
+  up,
+  down,
+  down.repeat(9),
+  end,
+  page_down,
+  escape,
+  "\r\r",
+  "\x1b[<64;30;9M",
+  "\x1b[<0;30;9M",
+]
+
+test "the selected note, the marks and the hint are whole after any keys and any resizing" (
+  level: Level,
+  number: Size,
+  steps: List<Step>,
+) {
+  set_time_limit(120s)
+  var game = Game.deal(level, number), session = ui.Session.new((50, 16))
+  for step in steps.first_items(30) {
+    match step {
+      :press(key) => session.send_keys(list_keys[key % list_keys.size])
+      :resize(columns, rows) => session.resize((columns, rows))
+    }
+
+    frame = render(edit session, edit game)
+    expect_nothing_cut(frame, game)
+  }
+
+  expect_each_note_whole(game, (50, 16))
 }

@@ -1,7 +1,8 @@
 // Values that several modules' tests share.
 import ./events { Event }
+import ./game { Game }
 import ./notes { Note, Parent }
-import ./nursery { Baby, Color, Nursery, Occupant }
+import ./nursery { Baby, Color, Crib, Nursery, Occupant }
 import ./puzzle { Puzzle }
 
 // Takes the babies and their sleepers from the window to the door.
@@ -51,4 +52,13 @@ pub const short_night: List<Event> = [
 
 pub fn short_puzzle() -> Puzzle {
   Puzzle.new(notes_of(short_night), history_of(short_night)) catch flaw { panic("it's {flaw}") }
+}
+
+// Each hint about this night needs all of its moves, and no note is longer than theirs.
+pub fn game_with_moves(count: Size) -> Game {
+  events = [Event.recognized(:in_crib(:window), :ada), :recognized(:in_crib(:middle), :bo)]
+    + List.filled(count, Event.shifted(:toward_door))
+    + [Event.bottle(:in_crib(Crib.all[(count + 1) % 3]))]
+  notes = events.map(event => Note { time: 0, parent: :mom, event, phrasing: 2 })
+  Game(:quiet, 1, Puzzle.new(notes, history_of(events)) catch flaw { panic("it's {flaw}") })
 }

@@ -1,11 +1,11 @@
 import extra/tui { Frame }
 import ./dealer { Level }
 import ./events { Event }
-import ./notes { Note }
-import ./nursery { Crib, Nursery }
+import ./nursery { Nursery }
 import ./puzzle { Puzzle }
 import ./samples {
-  bedtime, history_from, history_of, notes_of, nursery_of, short_night, short_puzzle,
+  bedtime, game_with_moves, history_from, history_of, notes_of, nursery_of, short_night,
+  short_puzzle,
 }
 import ./screens { down, end, escape, keys_to_choose, left, notes_on, play, render, right, up }
 
@@ -141,15 +141,6 @@ fn expect_whole_hints(take game: Game) {
 
 test "the screen says the whole of each hint, and lists and stars just its notes" {
   expect_whole_hints(Game.deal(each(Level.all), 1))
-}
-
-// Each hint about this night needs all of its moves.
-fn game_with_moves(count: Size) -> Game {
-  events = [Event.recognized(:in_crib(:window), :ada), :recognized(:in_crib(:middle), :bo)]
-    + List.filled(count, Event.shifted(:toward_door))
-    + [Event.bottle(:in_crib(Crib.all[(count + 1) % 3]))]
-  notes = events.map(event => Note { time: 0, parent: :mom, event })
-  Game(:quiet, 1, Puzzle.new(notes, history_of(events)) catch flaw { panic("it's {flaw}") })
 }
 
 // The longest night has 36 notes.
