@@ -43,6 +43,10 @@
   starred, until its name is crossed out. Asking again repeats it, and doesn't count as another.
 - Read as if they were the whole night, a hint's notes still allow the true answers.
 - Asking for a hint when the sheet is already right hands it in.
+- From 50 by 16 up, the marks, any hint and the list's selected note are always whole. To make room,
+  the key line first keeps just its last keys, on one row. Then a long note runs on under its number.
+  Only for a hint of five rows does the title bar go.
+- The key line never breaks between a key and its word.
 - While the window is too small, only q and Ctrl-C act, and not even Ctrl-Z or the mouse. Once it's
   large enough, the game is back exactly as it was, and scrolled to the same place.
 - Esc and a quick second key are two keys, so Alt and a key reads as Esc and that key.

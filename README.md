@@ -56,7 +56,7 @@ Those are about what a note means, which `allows` in src/events.stet defines.
 - That a night comes out by following threads, and never without the sleepers, and that a hint doesn't mislead when it's read by itself.
 - That a note's English says what it means, and that the filters go by those words and by the clock.
 - That the keys do what they should, even when two arrive together, and that the screen, narrow or wide, shows the game's list, marks, hint and replay, and the whole of an open note's neighbors.
-- That a window that's too small says so, and that resizing changes nothing in the game.
+- That from 50 by 16 up the marks, the hint and the selected note are whole, that a smaller window says so, and that resizing changes nothing in the game.
 - That an unsolved night's screen gives nothing away. The same keys are pressed on two nights with different histories, and on two with different answers.
 
 test/run.stet plays 123 nights of the built game from the screen alone, with a solver of its own that reads the English, and checks each note against the replay.

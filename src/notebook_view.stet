@@ -3,6 +3,7 @@ import extra/term_ui as ui
 import extra/tui { Run, Style }
 import ./filter { Facet, Filter }
 import ./game { Game }
+import ./notes { Note }
 import ./nursery { Baby, Color, Crib }
 import ./style { faint, key_style, sleeper_style, strong }
 import ./wording
@@ -10,20 +11,33 @@ import ./wording
 const before_first = "Nothing came before."
 const after_last = "Then it was morning."
 
-// What an open note's panel needs besides the notes' words: its border, two headings and two
-// separators, and across it the border, the padding, and a note's number, time and parent.
+// What a panel needs besides the notes' words: its border, an open note's two headings and two
+// separators, and across it the border, the padding or the scroll bar, and a note's number, time
+// and parent.
 const border_rows = 2
 const heading_rows = 4
-const columns_beside_words = 21
+const columns_beside_open_words = 21
+const columns_beside_listed_words = 20
 
-pub fn show(edit game: Game, is_narrow: Bool) {
-  if game.is_open {
-    return ui.with_size((columns, rows) => open_note(edit game, columns, rows, is_narrow))
+// At 50 columns the longest note takes three rows, or two if it runs on under its number.
+pub fn usual_height(is_narrow: Bool) -> Size { rows_beside_list(is_narrow) + 3 }
+pub fn least_height(is_narrow: Bool) -> Size { rows_beside_list(is_narrow) + 2 }
+
+fn filter_rows(is_narrow: Bool) -> Size {
+  if is_narrow { 2 } else { 1 }
+}
+
+fn rows_beside_list(is_narrow: Bool) -> Size { filter_rows(is_narrow) + border_rows }
+
+// `columns` and `rows` are the room that the rest of the screen leaves.
+pub fn show(edit game: Game, columns: Size, rows: Int, is_narrow: Bool) {
+  if game.is_open { return open_note(edit game, columns, rows, is_narrow) }
+  for facets in Facet.all.chunks(Facet.all.size / filter_rows(is_narrow)) {
+    filter_bar(edit game, facets)
   }
 
-  for facets in Facet.all.chunks(if is_narrow { 2 } else { 4 }) { filter_bar(edit game, facets) }
   if ui.is_pressed(:escape) { game.show_all() }
-  note_list(edit game)
+  note_list(edit game, columns, rows - rows_beside_list(is_narrow))
 }
 
 // A facet's key is its first letter, and the capital turns it back.
@@ -58,7 +72,7 @@ fn choice(filter: Filter, facet: Facet) -> Run? {
   }
 }
 
-fn note_list(edit game: Game) {
+fn note_list(edit game: Game, columns: Size, room: Int) {
   shown = game.shown()
   total = game.notes().size
   title = if game.shows_hint {
@@ -71,14 +85,22 @@ fn note_list(edit game: Game) {
 
   ui.panel(title, height: :fill, () => {
     selected = game.selected_row() else return ui.text(" Nobody wrote about that.", style: faint)
-    row = ui.list("notes", shown.size, selected, each => note_row(game, shown[each]))
+    row = ui.list("notes", shown.size, selected, each => {
+      at = shown[each]
+      note_row(
+        game,
+        at,
+        runs_on: rows_of(game.notes()[at], columns - columns_beside_listed_words) > room,
+      )
+    })
+
     if row != selected { game.select_row(row) }
     if ui.is_pressed(:enter) { game.open_note() }
   })
 }
 
 // Takes the roomiest layout that fits, so that no neighbor is cut off.
-fn open_note(edit game: Game, columns: Size, rows: Size, is_narrow: Bool) {
+fn open_note(edit game: Game, columns: Size, rows: Int, is_narrow: Bool) {
   at = game.bookmark
   room = rows - border_rows
   must_scroll = rows_around(game, 1, columns) > room
@@ -133,11 +155,10 @@ fn without_headings(game: Game) {
 // Returns the rows that the open note and its neighbors take, in a panel this wide. Each place
 // beyond an end of the night counts as a row, for the label that says so.
 fn rows_around(game: Game, neighbors: Size, columns: Size) -> Int {
-  width = Size(max(columns - columns_beside_words, 1))
   var rows = 0
   for at in game.bookmark - neighbors..=game.bookmark + neighbors {
     rows += if game.notes().get(at) is some(note) {
-      tui.wrap([Run { text: wording.words(note) }], width).size
+      rows_of(note, columns - columns_beside_open_words)
     } else {
       1
     }
@@ -146,14 +167,26 @@ fn rows_around(game: Game, neighbors: Size, columns: Size) -> Int {
   rows
 }
 
-fn note_row(game: Game, at: Size) {
+fn rows_of(note: Note, columns: Int) -> Size {
+  tui.wrap([Run { text: wording.words(note) }], Size(max(columns, 1))).size
+}
+
+// The words wrap in a column of their own, or else run on under the number, which takes fewer rows.
+fn note_row(game: Game, at: Size, runs_on: Bool = false) {
   note = game.notes()[at]
   (star, number_style) = if game.is_in_hint(at) { ("*", key_style) } else { ("", faint) }
-  ui.row(gap: 1, () => {
-    ui.label("{star}{at + 1}", style: number_style, align: :right, width: :fixed(3))
-    ui.label(wording.clock(note.time), align: :right, width: :fixed(8))
-    ui.label(note.parent.title, style: faint, width: :fixed(3))
-    ui.styled_text(with_clues_marked(wording.words(note)), width: :fill)
+  heading: List<Run> = [
+    Run { text: "{star}{at + 1}".pad_start(3), style: number_style },
+    Run { text: " {wording.clock(note.time).pad_start(8)} " },
+    Run { text: note.parent.title, style: faint },
+    Run { text: " " },
+  ]
+
+  words = with_clues_marked(wording.words(note))
+  if runs_on { return ui.styled_text(heading + words) }
+  ui.row(() => {
+    ui.styled_text(heading, wraps: false, width: :fixed(17))
+    ui.styled_text(words, width: :fill)
   })
 }
 

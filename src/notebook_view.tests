@@ -1,6 +1,6 @@
 import extra/tui { Frame }
 import ./dealer { Level }
-import ./events { Event }
+import ./events { Event, Sign }
 import ./nursery { Baby }
 import ./puzzle { Puzzle, Question }
 import ./samples { game_with_moves, history_of, notes_of, short_night }
@@ -251,4 +251,52 @@ test "the selected note, the marks and the hint are whole after any keys and any
   }
 
   expect_each_note_whole(game, (50, 16))
+}
+
+test "the selected note stays whole when the list is squeezed around it" {
+  set_time_limit(120s)
+  (from, to) = each(((80, 24), (50, 16)), ((50, 24), (50, 17)), ((96, 16), (78, 16)))
+  var game = Game.deal(:sleepless, 16155), session = ui.Session.new(from)
+  session.send_keys(each("", "ix".repeat(5) + "i" + escape), uses_alt: false)
+  for keys in List.filled(36, down) + List.filled(36, up) {
+    session.resize(from)
+    session.send_keys(keys)
+    _ = render(edit session, edit game)
+    session.resize(to)
+    frame = render(edit session, edit game)
+    expect_nothing_cut(frame, game)
+  }
+}
+
+fn every_event() -> List<Event> {
+  signs = Crib.all.map(crib => Sign.in_crib(crib)) + Color.all.map(color => Sign.wearing(color))
+  var events: List<Event> = [:small_talk, :shifted(:toward_door), :shifted(:toward_window)]
+  for sign in signs {
+    events.push(:bottle(sign))
+    for baby in Baby.all {
+      events += [Event.recognized(sign, baby), :mistaken(sign, baby)]
+    }
+
+    for color in Color.all { events.push(:changed(sign, color)) }
+  }
+
+  for crib in Crib.all {
+    for color in Color.all { events.push(:spotted(crib, color)) }
+    for other in Crib.all {
+      events += [Event.swapped(crib, other), :muddled(crib, other)]
+    }
+  }
+
+  events
+}
+
+// The layout counts on this. The list is 47 columns wide there, and 17 go before the words.
+test "at 50 columns, any note in any wording takes three rows at most, or two if it runs on" {
+  for event in every_event() {
+    for phrasing in 0..14 {
+      note = Note { time: 0, parent: :mom, event, phrasing }
+      expect rows_of(note, 30) <= 3
+      expect tui.wrap([Run { text: "*36 12:00 am Mom {wording.words(note)}" }], 47).size <= 2
+    }
+  }
 }

@@ -16,6 +16,11 @@ table picture(question: Question) -> [Str; 2] {
   :bottle => [" _ ________ ", "<_[_|_|_|__)"]
 }
 
+// A line for each question, or else a card's border, picture and names.
+pub fn height(is_narrow: Bool) -> Size {
+  if is_narrow { Question.all.size } else { 5 }
+}
+
 pub fn show(edit game: Game, is_narrow: Bool) {
   if game.replay() is some(truth) {
     return if is_narrow { replay_lines(truth) } else { replay_cards(truth) }

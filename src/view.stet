@@ -38,23 +38,29 @@ const narrow_below = 78
 // At this width, hardly a note wraps, and any more would just spread the names apart.
 const widest = 96
 
+const title_rows = 1
+
 // This runs again after every key, so the state only changes inside a handler.
 pub fn show(edit game: Game) {
   if ui.is_pressed(:char('q')) { ui.quit() }
-  ui.with_size((columns, _) => {
+  ui.with_size((columns, rows) => {
     margin = Size(max(columns - widest, 0) / 2)
-    ui.column(height: :fill, padding: (margin, 0), () => page(edit game, columns - 2 * margin))
+    ui.column(
+      height: :fill,
+      padding: (margin, 0),
+      () => page(edit game, columns - 2 * margin, rows),
+    )
   })
 }
 
-fn page(edit game: Game, columns: Size) {
-  title_bar(game)
+fn page(edit game: Game, columns: Size, rows: Size) {
   if game.menu == some(:help) {
+    title_bar(game)
     if menus.help() { game.menu = none }
     return
   }
 
-  play_area(edit game, columns)
+  play_area(edit game, columns, rows)
   if game.menu == some(:another_night) and menus.another_night() is some(choice) {
     match choice {
       :start(level) => game = Game.deal(level, Random.below(random_nights))
@@ -63,15 +69,32 @@ fn page(edit game: Game, columns: Size) {
   }
 }
 
-fn play_area(edit game: Game, columns: Size) {
+// The marks and the status are always whole. If the notes are then short of room, the key line
+// gives up its second row, and as a last resort the title bar goes.
+fn play_area(edit game: Game, columns: Size, rows: Size) {
   is_narrow = columns < narrow_below
   text_columns = Size(max(columns - 2, 0))
+  words = status(game)
+
+  // The status grows with its words, but keeps two rows, so that the notes seldom move.
+  status_rows = max(tui.wrap([Run { text: words }], text_columns).size, 2)
+  room = rows - sheet_view.height(is_narrow) - status_rows
+
   offered = if game.is_solved() { solved_keys[..] } else { playing_keys[..] }
+  var keys = key_rows(offered, text_columns)
+  if room - keys.size - title_rows < notebook_view.usual_height(is_narrow) {
+    keys = last_keys(offered, text_columns)
+  }
+
+  has_title = room - keys.size - title_rows >= notebook_view.least_height(is_narrow)
+  notebook_rows = room - keys.size - if has_title { title_rows } else { 0 }
+
+  if has_title { title_bar(game) }
   sheet_view.show(edit game, is_narrow)
-  notebook_view.show(edit game, is_narrow)
+  notebook_view.show(edit game, columns, notebook_rows, is_narrow)
   ui.column(padding: (1, 0), () => {
-    status_area(game)
-    for row in key_rows(offered, text_columns) { ui.styled_text(row, wraps: false) }
+    ui.column(height: :fixed(status_rows), () => ui.text(words))
+    for row in keys { ui.styled_text(row, wraps: false) }
   })
 
   if not game.is_solved() and ui.is_pressed(:char('i')) { game.ask_for_hint() }
@@ -84,14 +107,6 @@ fn title_bar(game: Game) {
     ui.label("Which Baby Was That", style: strong)
     ui.spacer()
     ui.label("{game.level.name} night {game.number}", style: faint)
-  })
-}
-
-// It grows with its words, but keeps two rows for a short status, so that the notes seldom move.
-fn status_area(game: Game) {
-  ui.row(() => {
-    ui.column(width: :fixed(0), height: :fixed(2), () => {})
-    ui.text(status(game), width: :fill)
   })
 }
 
@@ -145,4 +160,10 @@ fn key_rows(keys: [(Text, Text)], columns: Size) -> List<List<Run>> {
   }
 
   rows
+}
+
+// Leaves out keys from the front until the rest fit on one row, since help and quit come last.
+fn last_keys(keys: [(Text, Text)], columns: Size) -> List<List<Run>> {
+  rows = key_rows(keys, columns)
+  if rows.size <= 1 { rows } else { last_keys(keys[1..], columns) }
 }
