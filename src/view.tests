@@ -348,3 +348,9 @@ test "at any width, each key is on the same row as its word" {
     for (key, action) in offered { expect screen.contains(" {key} {action}") }
   }
 }
+
+test "the title has the whole of the night's number, however long it is" {
+  number = min(Int(10).pow(each(0..=17)), Size.largest())
+  game = Game(each(Level.all), number, short_puzzle())
+  expect play(game, [], (50, 16)).text().lines()[0].ends_with(" {game.level.name} night {number}")
+}
