@@ -102,10 +102,10 @@ fn play_area(edit game: Game, columns: Size, rows: Size) {
   if ui.is_pressed(:char('n')) { game.menu = :another_night }
 }
 
+// The name gives way to a long number, which is needed to play the night again.
 fn title_bar(game: Game) {
-  ui.row(padding: (1, 0), () => {
-    ui.label("Which Baby Was That", style: strong)
-    ui.spacer()
+  ui.row(gap: 1, padding: (1, 0), () => {
+    ui.label("Which Baby Was That", style: strong, width: :fill)
     ui.label("{game.level.name} night {game.number}", style: faint)
   })
 }
