@@ -60,6 +60,8 @@ test "Esc and then q quits, even if they arrive together" {
   expect main() == 0
 }
 
+const leave_full_screen = "\x1b[?1049l"
+
 // Plays a night, with a second between the groups of keys, and returns the last screen.
 fn screen_after(groups: [Str]) -> Frame {
   if Env.arguments.is_empty() { Env.arguments = ["--night", "1"] }
@@ -68,7 +70,6 @@ fn screen_after(groups: [Str]) -> Frame {
   Stdin.after(1s * (groups.size + 1), "q")
   expect main() == 0
 
-  leave_full_screen = "\x1b[?1049l"
   var pane = Pane.new(Dimension(Terminal.columns), Dimension(Terminal.rows), 0)
   _ = pane.push(Stdout.out.cut_bytes(leave_full_screen).0)
   pane.frame(0)
@@ -180,4 +181,21 @@ test "the same keys play the same game, however the window is resized between th
 
   resize_after(1s * groups.size + 500ms, 80, 40)
   expect screen_after(groups).runs() == unresized.runs()
+}
+
+// Returns what's printed once the game's screen has been left, as a terminal would show it.
+fn left_on_terminal() -> Text {
+  (_, some(rest)) = Stdout.out.cut_bytes(leave_full_screen) else panic("the screen wasn't left")
+  var pane = Pane.new(80, 24, 0)
+  _ = pane.push(rest)
+  pane.frame(0).text().trim()
+}
+
+test "q says how to play the night again" {
+  run_as_written()
+  (Terminal.columns, Terminal.rows) = each((80, 24), (30, 8))
+  Env.arguments = ["--level", "restless", "--night", "1"]
+  _ = screen_after([])
+  expect left_on_terminal() == "To play this night again: --level restless --night 1"
+  expect Stdout.out.ends_with("--night 1\n") and Terminal.mode is :normal
 }
