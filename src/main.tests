@@ -199,3 +199,31 @@ test "q says how to play the night again" {
   expect left_on_terminal() == "To play this night again: --level restless --night 1"
   expect Stdout.out.ends_with("--night 1\n") and Terminal.mode is :normal
 }
+
+test "wherever q is pressed, its line has the options that deal the night in the title" {
+  run_as_written()
+  Env.arguments = ["--level", each(Level.all).name]
+  new_night = each("", "n1", "n3", "n2n3")
+  title =
+    screen_after([new_night, each("", "x?", "n", "\r", "ix".repeat(8) + "a")]).text().lines()[0]
+  (_, some(options)) =
+    left_on_terminal().cut_text("To play this night again: ") else panic("there's no such line")
+  ["--level", level, "--night", number] = options.words().list() else panic("it says {options}")
+  expect title.ends_with(" {level} night {number}")
+  if new_night.ends_with("3") { expect level == "sleepless" }
+
+  Env.arguments = options.words().map(word => copy word)
+  expect screen_after([]).text().lines()[0] == title
+}
+
+test "Ctrl-C and signals print nothing" {
+  run_as_written()
+  (Terminal.columns, Terminal.rows) = each((80, 24), (30, 8))
+  match each<unix.SignalKind?>(none, :term, :int, :hup) {
+    none => Stdin.after(1s, "\x03")
+    some(signal) => Signals.after(1s, signal)
+  }
+
+  _ = main()
+  expect not Stdout.out.contains("To play")
+}
