@@ -50,4 +50,5 @@
 - While the window is too small, only q and Ctrl-C act, and not even Ctrl-Z or the mouse. Once it's
   large enough, the game is back exactly as it was, and scrolled to the same place.
 - Esc and a quick second key are two keys, so Alt and a key reads as Esc and that key.
-- Nothing is saved. A night's level and number are enough to play it again.
+- Nothing is saved. A night's level and number are enough to play it again, and q prints them once the
+  terminal is put back. Ctrl-C and signals print nothing.

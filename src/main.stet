@@ -31,8 +31,8 @@ fn run_on_screen(edit window: Window) -> ui.Ending {
   })
 
   // If a signal stopped the program, it exits by that signal once main has returned.
-  if received is some(signal) { Signals.exit_with_signal(signal) }
-  ending
+  Signals.exit_with_signal(received else return ending)
+  :interrupted
 }
 
 fn main() -> u8 {
@@ -43,7 +43,11 @@ fn main() -> u8 {
   }
 
   match ending {
-    :quit => 0
+    :quit => {
+      game = window.game
+      Console.print("To play this night again: --level {game.level.name} --night {game.number}")
+      0
+    }
     :interrupted => 130  // as a shell reports Ctrl-C
   }
 }

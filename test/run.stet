@@ -184,6 +184,7 @@ fn play(level: Str, night: Size, uses_hints: Bool) {
   _ = wait_for(terminal, edit screen, "Good morning!")
   check_replay(terminal, edit screen, notes_on(shown), truth)
   terminal.add("q".bytes)
+  _ = wait_for(terminal, edit screen, "To play this night again: --level {level} --night {night}")
 
   // Read to the end, since it can't end while the terminal's buffer is full.
   while tasks.limit_waits(20s, () => terminal.next()) is not none {}
