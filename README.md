@@ -26,7 +26,7 @@ A night is `quiet` (14 notes), `restless` (24) or `sleepless` (36). On the last 
 | Space | Choose that name, or take the choice back. Your crosses are kept under it |
 | x | Cross that name out, or bring it back |
 | a | Answer. Once you're right, the cribs replay the night as you move through the notes |
-| i | Get a hint: a few notes that rule out a name |
+| i | Get a hint: the notes that rule out a name |
 | ?, n, q | Help, another night, quit. Quitting prints the options that play this night again |
 
 ## How sure it is

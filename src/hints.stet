@@ -1,4 +1,4 @@
-// Finds a few notes that rule out something that the player still thinks is possible. Following
+// Finds notes that rule out something that the player still thinks is possible. Following
 // threads proposes them, so that a person can see why, and the solver checks them.
 import ./events { Event, positions }
 import ./notes { events_of, is_rising }

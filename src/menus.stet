@@ -24,7 +24,7 @@ const keys: List<(Text, Text)> = [
     "Cross it out, or bring it back. That ends any choice. If no name would be left, the other two come back.",
   ),
   ("a", "Answer. A wrong answer costs nothing."),
-  ("i", "Get a hint: a few notes that rule out a name."),
+  ("i", "Get a hint: the notes that rule out a name."),
   ("n q", "Start another night, or quit."),
 ]
 
