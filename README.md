@@ -35,7 +35,7 @@ A night is `quiet` (14 notes), `restless` (24) or `sleepless` (36). On the last 
 - Each baby is in exactly one crib at every moment.
 - An answer sheet is judged right exactly when all four answers are the true ones. Handing in a wrong one changes nothing but the verdict.
 - Each question always has a name left, and marking one question leaves the others alone.
-- Choosing a name never changes the crosses under it, and taking the choice back shows exactly those.
+- Choosing a name, moving the choice or taking it back never changes the crosses under it.
 - The replay stays locked until the sheet is right and has been judged, and marking a name never judges it. Once it's unlocked, it shows the nursery just after the open or selected note, however the list is narrowed, or the morning if the list is empty.
 - Once a night is dealt, src/puzzle.stet gives out no moment of what really happened without a right sheet. It does give out the answers, and those are the same for any two nights with the same notes.
 - Asking for a hint gives one until the sheet is right. The hint that the game keeps is about a name that isn't crossed out yet, and never about a true answer.

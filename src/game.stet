@@ -5,7 +5,7 @@ import ./hints { Hint, is_sound }
 import ./notes { Note, is_rising }
 import ./nursery { Nursery }
 import ./puzzle { Puzzle }
-import ./sheet { Possibility, Sheet, Verdict, differ_only_in, possibilities }
+import ./sheet { Possibility, Sheet, Verdict, differ_only_in, have_same_crosses, possibilities }
 
 // A random night's number is short enough to tell a friend.
 pub const random_nights = 100_000
@@ -143,6 +143,7 @@ pub fn Game.move_cursor(edit self, steps: Int) {
 }
 
 pub fn Game.choose(edit self) {
+  claim have_same_crosses(@sheet, old @sheet)
   claim differ_only_in(@under_cursor().question, @sheet, old @sheet) and @verdict is none
 
   var marked = copy @sheet

@@ -30,6 +30,11 @@ pub proof fn a_name_is_left(sheet: Sheet, question: Question) {
   claim any baby in Baby.all { sheet.remains(Possibility { question, baby }) }
 }
 
+// Whether the two sheets have the same crosses, whatever choices lie on top of them.
+pub spec fn have_same_crosses(one: Sheet, other: Sheet) -> Bool {
+  identical(one.crossed_out, other.crossed_out)
+}
+
 // Whether every other question has the same marks on both sheets, even under a choice.
 pub spec fn differ_only_in(question: Question, one: Sheet, other: Sheet) -> Bool {
   every each: Possibility {
@@ -100,7 +105,7 @@ pub fn Sheet.toggle(edit self, possibility: Possibility) {
 // Chooses the possibility, even if it's crossed out. Choosing it again takes the choice back.
 pub fn Sheet.choose(edit self, possibility: Possibility) {
   // **Choosing never changes a cross.**
-  claim identical(@crossed_out, old @crossed_out)
+  claim have_same_crosses(self, old self)
   claim differ_only_in(possibility.question, self, old self)
 
   // Just that name shows, or else just what the crosses leave.
