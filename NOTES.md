@@ -1,5 +1,10 @@
 # Notes
 
+## Open questions
+- Should a refusal be shown beside a hint? The ticket says that a hint stays while the pencil is out,
+  and also that the status says what's in the way. For now the refusal covers the hint's words until
+  the next key, as "Not quite" does, and the hint's notes stay listed and starred.
+
 ## Rules that must always hold
 1. Every note is true of the night that really happened.
 2. The notes allow exactly one answer to each question, and that's the answer the game accepts.
@@ -11,6 +16,9 @@
 7. Choosing names and then taking the choice back leaves my crosses exactly as they were.
 8. Every question always has a name left, and marking one never changes another.
 9. Resizing the window never changes my game.
+10. If all that I've pencilled is true, so is all that the pencil shows, at every note.
+11. The pencil never shows one baby or one sleeper in two cribs at once, whatever I write.
+12. Writing never changes my marks or a hint, and never tells me whether I'm right.
 
 ## Other rules that a player would notice
 - Every move and change of clothes is written down, though a parent may be unsure which way two
@@ -38,10 +46,29 @@
 - A hint is a whole argument, however long, and doesn't build on what's already crossed out.
 - Read as if they were the whole night, a hint's notes still allow the true answers.
 - Asking for a hint when the sheet is already right hands it in.
-- From 50 by 16 up, the marks, any hint and the list's selected note are always whole. To make room,
-  the key line first keeps just its last keys, on one row. Then a long note runs on under its number.
-  Only for a hint of five rows does the title bar go.
-- The key line never breaks between a key and its word.
+- While the pencil is out, the cribs show its entries for the moment just after the open or selected
+  note, or the morning if the list is empty. The digits' meanings take the place of the bottle's marks.
+- An entry is one name or one color. It follows its baby through every sure move, both ways, whatever
+  the list hides. It stops at a muddle of its crib, and a color also stops at a change whose words name
+  its crib or that color. Nothing else is filled in, by elimination or after a change.
+- Wherever an entry shows, its own digit rubs it out everywhere, and another of its kind replaces it
+  everywhere.
+- An entry is refused if, at a note that it would reach, a name or a color would be in two cribs, or a
+  crib would have two colors. The entry that it would replace doesn't count, and neither does bedtime,
+  before the first note. Any other is accepted in silence, even one that the notes rule out.
+- A refusal changes nothing. It gives the clash nearest the note that I'm on: on a tie the earlier note,
+  and then the crib nearest the window. It covers the status, even a hint, until the next key. The
+  mouse, a resize, Ctrl-L and Ctrl-Z don't count as keys.
+- While the pencil is out, Space and x do nothing, and a and i put it away first. Putting it away keeps
+  every entry, and both cursors keep their places. While it's away, digits write nothing.
+- Once the night is solved, w does nothing. Another night starts with the pencil away, and nothing written.
+- From 50 by 16 up, the marks or else the pencilled cribs and the digits' meanings, any hint or refusal
+  and the list's selected note are always whole. To make room, the key line first keeps just its last
+  keys, on one row. Then a long note runs on under its number. Only for a hint of five rows does the
+  title bar go.
+- The key line never breaks between a key and its word. From 78 columns up it has one row, so Enter
+  gives way to w until there are 88.
+- Each help is whole at 80 by 24.
 - The replay names the bottle's baby all night, so that they can be followed.
 - While the window is too small, only q and Ctrl-C act, and not even Ctrl-Z or the mouse. Once it's
   large enough, the game is back exactly as it was, and scrolled to the same place.
