@@ -53,7 +53,8 @@ pub fn Filter.matches(self, note: Note) -> Bool {
   @parent is none or @parent == some(note.parent)
 }
 
-fn mentions(event: Event, sign: Sign) -> Bool {
+// Whether a note of this event has that crib or color in its words.
+pub fn mentions(event: Event, sign: Sign) -> Bool {
   match event {
     :recognized(who, _) | :mistaken(who, _) | :bottle(who) => sign == who
     :spotted(crib, sleeper) => sign == :in_crib(crib) or sign == :wearing(sleeper)

@@ -62,8 +62,13 @@ pub fn Nursery.swapped(self, one: Crib, other: Crib) -> Nursery {
   }
 }
 
-fn traded(crib: Crib, one: Crib, other: Crib) -> Crib {
+pub fn traded(crib: Crib, one: Crib, other: Crib) -> Crib {
   if crib == one { other } else if crib == other { one } else { crib }
+}
+
+// Counts toward the door, and goes around at each end.
+pub fn Crib.along(self, steps: Int) -> Crib {
+  Crib.all[(Int(self) + steps).floor_mod(Crib.all.size)]
 }
 
 // Returns none if somebody is already wearing that sleeper.
