@@ -1,0 +1,162 @@
+import random
+import ./dealer { Level }
+import ./notes { Note, events_of }
+import ./wording
+
+fn entry(word: Word, crib: Crib, at: Size) -> Entry { Entry { word, crib, at } }
+
+fn pencil_with(events: [Event], written: [Entry]) -> Pencil {
+  var pencil = Pencil(copy events)
+  for each in written { expect pencil.write(each) is none }
+  pencil
+}
+
+test "nothing is filled in by elimination, or after a change" {
+  pencil = pencil_with(
+    [:small_talk, :changed(:in_crib(:window), :blue)],
+    [
+      entry(:name(:ada), :window, 0),
+      entry(:name(:bo), :middle, 0),
+      entry(:color(:red), :window, 0),
+    ],
+  )
+  expect pencil.name_in(:window, 1) == :ada and pencil.name_in(:door, each(0, 1)) is none
+  expect pencil.color_in(:window, 0) == :red and pencil.color_in(:window, 1) is none
+}
+
+test "a color that replaces another goes as far as its own rules say" {
+  var pencil =
+    pencil_with([:small_talk, :changed(:wearing(:red), :blue)], [entry(:color(:green), :door, 1)])
+  expect pencil.write(entry(:color(:red), :door, 0)) is none
+  expect pencil.color_in(:door, 0) == :red and pencil.color_in(:door, 1) is none
+  expect pencil.write(entry(:color(:yellow), :door, 0)) is none
+  expect pencil.color_in(:door, each(0, 1)) == :yellow
+}
+
+test "of two clashes that are as near, a refusal gives the earlier" {
+  muddle = Event.muddled(:window, :middle)
+  var pencil = pencil_with(
+    [:small_talk, muddle, muddle],
+    [entry(:name(:ada), :window, 2), entry(:name(:ada), :middle, 0)],
+  )
+  expect pencil.write(entry(:name(:ada), :door, 1)) == entry(:name(:ada), :middle, 0)
+}
+
+// Green in the middle would meet both red there and green in another crib, at the first note only.
+test "of two clashes at one note, a refusal gives the one nearer the window" {
+  side = each(Crib.window, Crib.door)
+  (red, green) = (entry(:color(:red), :middle, 0), entry(:color(:green), side, 0))
+  var pencil = pencil_with(
+    [:small_talk, :changed(:in_crib(side), :red)],
+    if each(true, false) { [red, green] } else { [green, red] },
+  )
+  expect pencil.write(entry(:color(:green), :middle, 1))
+    == if side is :window { green } else { red }
+}
+
+// A slow model, which reads the notes as English and copies each entry out as a player would on
+// paper. A copy is every place where one entry shows.
+type Paper { notes: List<Note>, copies: List<List<Entry>> = [] }
+
+// Takes a word's crib just before the note, and returns its crib just after.
+fn carried_over(note: Note, word: Word, crib: Crib) -> Crib? {
+  text = wording.words(note).lower_ascii()
+  said = text.split_in(ascii_set(" .,:-'!?")).map(each => copy each)
+  cribs = said.filter_map(each => Crib.from_name(each))
+  if cribs.size == 6 {
+    return cribs.chunks(2).first_where(pair => pair[0] == crib).map(pair => pair[1])
+  }
+
+  if cribs.size == 2 and cribs.has(crib) {
+    is_unsure = said.any(each => each is "may" | "maybe" | "might" | "idea")
+    return if is_unsure { none } else { cribs.first_where(each => each != crib) }
+  }
+
+  is_change = said.has("into") or said.has("leak")
+  if is_change and word is :color(sleeper) and (cribs.has(crib) or said.has(sleeper.name)) {
+    return none
+  }
+
+  crib
+}
+
+fn Paper.copied_out(self, written: Entry) -> List<Entry> {
+  var places: List<Entry> = [written]
+  word = written.word
+  for at in written.at + 1..@notes.size {
+    crib = carried_over(@notes[at], word, places[places.size - 1].crib) else break
+    places.push(entry(word, crib, at))
+  }
+
+  for at in reverse 0..written.at {
+    crib = Crib.all.first_where(each => carried_over(@notes[at + 1], word, each) == places[0].crib)
+      else break
+    places.insert(0, entry(word, crib, at))
+  }
+
+  places
+}
+
+fn is_color(word: Word) -> Bool { word is :color(_) }
+
+fn Paper.write(edit self, written: Entry) -> Entry? {
+  if @copies.any(places => places.has(written)) {
+    @copies.retain(places => not places.has(written))
+    return none
+  }
+
+  others = @copies.filter(
+    places => not places.any(
+      each => each.at == written.at
+        and each.crib == written.crib
+        and is_color(each.word) == is_color(written.word)
+    )
+  )
+  (showing, wanted) = (others.flat_map(places => places), @copied_out(written))
+  for distance in 0..@notes.size {
+    for at in [written.at - distance, written.at + distance] {
+      mine = wanted.first_where(each => each.at == at) else continue
+      for crib in Crib.all {
+        for each in showing.filter(place => place.at == at and place.crib == crib) {
+          if crib != mine.crib and each.word == mine.word { return each }
+          if crib == mine.crib and is_color(each.word) and is_color(mine.word) { return each }
+        }
+      }
+    }
+  }
+
+  @copies = others + [wanted]
+  none
+}
+
+fn all_shown(pencil: Pencil) -> Set<Entry> {
+  var shown = Set<Entry>()
+  for at in 0..pencil.events.size {
+    for crib in Crib.all {
+      if pencil.name_in(crib, at) is some(baby) { shown.add(entry(:name(baby), crib, at)) }
+      if pencil.color_in(crib, at) is some(color) { shown.add(entry(:color(color), crib, at)) }
+    }
+  }
+
+  shown
+}
+
+const all_words: List<Word> =
+  Baby.all.map(baby => Word.name(baby)) + Color.all.map(color => Word.color(color))
+
+// Ties and double clashes need a crowded page, so each run writes a good many entries.
+test "any writing shows and refuses just what the slow model does" (
+  level: Level,
+  number: Size,
+  seed: Size,
+) {
+  set_time_limit(120s)
+  night = dealer.deal(level, number)
+  var pencil = Pencil(events_of(night.notes)), paper = Paper { notes: night.notes }
+  var rng = random.new(seed)
+  for _ in 0..80 {
+    written = entry(all_words[rng.below(8)], Crib.all[rng.below(3)], rng.below(night.notes.size))
+    expect pencil.write(written) == paper.write(written)
+    expect all_shown(pencil) == Set.of(paper.copies.flat_map(places => places))
+  }
+}
