@@ -1,9 +1,11 @@
 // One night's game, and what the player can do in it. This module knows nothing about the screen.
 import ./dealer { Level }
+import ./entries { Entry, Word }
 import ./filter { Facet, Filter, is_wanted }
 import ./hints { Hint, is_sound }
-import ./notes { Note, is_rising }
-import ./nursery { Nursery }
+import ./notes { Note, events_of, is_rising }
+import ./nursery { Crib, Nursery }
+import ./pencil { Pencil }
 import ./puzzle { Puzzle }
 import ./sheet { Possibility, Sheet, Verdict, differ_only_in, have_same_crosses, possibilities }
 
@@ -33,6 +35,11 @@ pub type Game {
   // Whether the list has just the hint's notes, in place of the filter's.
   pub readonly shows_hint: Bool = false,
   pub readonly hints_taken: Size = 0,
+  pub readonly pencil: Pencil,
+  // Whether the cribs show the pencil, in place of the sheet.
+  pub readonly is_pencil_out: Bool = false,
+  // The crib that the pencil writes in.
+  pub readonly pencil_crib: Crib = :window,
   pub menu: Menu? = none,
 }
   // The verdict is never stale.
@@ -45,7 +52,7 @@ pub type Game {
   claim if @is_open { @bookmark < @puzzle.notes.size }
 
 pub fn Game.new(level: Level, number: Size, take puzzle: Puzzle) -> Game {
-  Game { level, number, puzzle }
+  Game { level, number, pencil: Pencil(events_of(puzzle.notes)), puzzle }
 }
 
 pub fn Game.deal(level: Level, number: Size) -> Game {
@@ -90,6 +97,13 @@ pub fn Game.selected_row(self) -> Size? {
 
   shown = @shown()
   shown.find_where(at => at >= @bookmark) else Size.of(shown.size - 1)
+}
+
+// Returns the position of the open or selected note. If the list is empty, it's the last of the
+// night, since just after that is the morning.
+pub fn Game.current_note(self) -> Size {
+  if @is_open { return @bookmark }
+  @shown()[@selected_row() else return @puzzle.notes.size - 1]
 }
 
 pub fn Game.select_row(edit self, row: Size) { @bookmark = @shown()[row] }
@@ -179,8 +193,11 @@ pub fn Game.hand_in(edit self) {
   claim @verdict == some((old @sheet).verdict(old @puzzle))
 
   // A wrong answer costs nothing.
-  claim if not @is_solved() { identical(self, Game { ..old self, verdict: @verdict }) }
+  claim if not @is_solved() {
+    identical(self, Game { ..old self, verdict: @verdict, is_pencil_out: false })
+  }
 
+  @is_pencil_out = false
   @verdict = @sheet.verdict(@puzzle)
   if not @is_solved() { return }
   @show_all()
@@ -208,9 +225,7 @@ pub fn Game.replay(self) -> Nursery? {
   }
 
   if not @is_solved() { return none }
-  if @is_open { return @puzzle.nursery_after(@bookmark + 1, @sheet) }
-  row = @selected_row() else return @puzzle.nursery_after(@puzzle.notes.size, @sheet)
-  @puzzle.nursery_after(@shown()[row] + 1, @sheet)
+  @puzzle.nursery_after(@current_note() + 1, @sheet)
 }
 
 // Lists the hint's notes, and puts the cursor on what they rule out. Asking again repeats the same
@@ -232,6 +247,7 @@ pub fn Game.ask_for_hint(edit self) {
   // Asking again repeats it, and doesn't count as another.
   claim if (old @hint) is not none { @hint == old @hint and @hints_taken == old @hints_taken }
 
+  @is_pencil_out = false
   hint = @hint else hints.find(@puzzle, @sheet) else return @hand_in()
   if @hint is none { @hints_taken += 1 }
   @cursor = possibilities.find(hint.rules_out) else panic("every possibility is listed")
@@ -244,3 +260,13 @@ pub fn Game.ask_for_hint(edit self) {
 }
 
 pub fn Game.is_in_hint(self, at: Size) -> Bool { @hint is some(hint) and hint.notes.has(at) }
+
+pub fn Game.toggle_pencil(edit self) {
+  if not @is_solved() { @is_pencil_out = not @is_pencil_out }
+}
+
+pub fn Game.move_pencil(edit self, steps: Int) { @pencil_crib = @pencil_crib.along(steps) }
+
+pub fn Game.write(edit self, word: Word) {
+  _ = @pencil.write(Entry { word, crib: @pencil_crib, at: @current_note() })
+}

@@ -10,6 +10,7 @@ pub const down = "\x1b[B"
 pub const right = "\x1b[C"
 pub const left = "\x1b[D"
 pub const escape = "\x1b"
+pub const home = "\x1b[H"
 pub const end = "\x1b[F"
 pub const page_down = "\x1b[6~"
 
@@ -40,4 +41,14 @@ pub fn notes_on(screen: Str) -> List<Int> {
 // Starts from the first name, and comes back around to it.
 pub fn keys_to_choose(answers: [Baby]) -> Text {
   answers.map(baby => right.repeat(Int(baby)) + " " + right.repeat(3 - Int(baby))).join("")
+}
+
+// Returns what each crib reads while the pencil is out, from the window to the door.
+pub fn pencilled_on(frame: Frame) -> List<Text> {
+  above_notes = frame.text().cut_text("╭ Note ").0.cut_text("[c]rib").0
+  words = above_notes.replace("Pencil in", "").replace("│", " ").words().list()
+  List
+    .filled_by(words.size, at => at)
+    .filter(at => words[at] == "in")
+    .map(at => words[at - 1..at + 2].join(" "))
 }

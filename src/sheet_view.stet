@@ -9,7 +9,7 @@ import ./style { key_style, sleeper_style, strong }
 
 const crib_rail = "╥╥╥╥╥╥╥╥╥╥╥╥╥"
 
-table picture(question: Question) -> [Str; 2] {
+pub table picture(question: Question) -> [Str; 2] {
   :window => ["  (-.-) zZ", crib_rail]
   :middle => ["  (-o-) Zz", crib_rail]
   :door   => ["  (u_u) z ", crib_rail]
@@ -39,7 +39,6 @@ pub fn show(edit game: Game, is_narrow: Bool) {
   if ui.is_pressed(:tab) { game.move_cursor(Baby.all.size) }
   if ui.is_pressed(:char(' ')) { game.choose() }
   if ui.is_pressed(:char('x')) { game.cross_out() }
-  if ui.is_pressed(:char('a')) { game.hand_in() }
 }
 
 fn card(game: Game, question: Question) {
@@ -51,7 +50,7 @@ fn card(game: Game, question: Question) {
 }
 
 // A narrow screen has one of these in place of each card.
-fn line(title: Str, answer: fn()) {
+pub fn line(title: Str, answer: fn()) {
   ui.row(padding: (1, 0), () => {
     ui.label(title, width: :fixed(13))
     ui.column(width: :fixed(18), answer)

@@ -6,6 +6,7 @@ import ./hints { Hint }
 import ./menus
 import ./notebook_view
 import ./nursery { Baby }
+import ./pencil_view
 import ./sheet_view
 import ./style { faint, key_style, strong }
 
@@ -90,14 +91,21 @@ fn play_area(edit game: Game, columns: Size, rows: Size) {
   notebook_rows = room - keys.size - if has_title { title_rows } else { 0 }
 
   if has_title { title_bar(game) }
-  sheet_view.show(edit game, is_narrow)
+  if game.is_pencil_out {
+    pencil_view.show(edit game, is_narrow)
+  } else {
+    sheet_view.show(edit game, is_narrow)
+  }
+
   notebook_view.show(edit game, columns, notebook_rows, is_narrow)
   ui.column(padding: (1, 0), () => {
     ui.column(height: :fixed(status_rows), () => ui.text(words))
     for row in keys { ui.styled_text(row, wraps: false) }
   })
 
+  if not game.is_solved() and ui.is_pressed(:char('a')) { game.hand_in() }
   if not game.is_solved() and ui.is_pressed(:char('i')) { game.ask_for_hint() }
+  if ui.is_pressed(:char('w')) { game.toggle_pencil() }
   if ui.is_pressed(:char('?')) { game.menu = :help }
   if ui.is_pressed(:char('n')) { game.menu = :another_night }
 }

@@ -1,0 +1,158 @@
+import extra/tui { Frame }
+import ./screens {
+  down, escape, home, keys_to_choose, left, notes_on, pencilled_on, play, render, right, up,
+  words_of,
+}
+
+// The answers are Bo, Cleo, Ada, and Bo for the bottle.
+const night = Game.deal(:restless, 1)
+const right_answers = keys_to_choose([:bo, :cleo, :ada, :bo])
+const blank = "? in ?"
+
+fn frame_after(groups: [Str]) -> Frame { play(night, groups) }
+fn screen_after(groups: [Str]) -> Text { frame_after(groups).text() }
+
+// The keys that select this note in the whole list.
+fn note(number: Size) -> Text { home + down.repeat(number - 1) }
+
+// That a crib reads this way from the first of these notes to the last.
+type Stretch = (Crib, Size, Size, Text)
+
+// Goes through every note, on a wide screen and a narrow one. Any crib that's left out is blank.
+fn expect_whole_night(groups: [Str], stretches: [Stretch]) {
+  for size in [(80, 24), (50, 16)] {
+    var game = copy night, session = ui.Session.new(size)
+    for keys in groups + [home] { session.send_keys(keys, uses_alt: false) }
+    _ = render(edit session, edit game)
+    for number in 1..=game.notes().size {
+      var expected = List.filled(3, copy blank)
+      for (crib, first, last, text) in stretches {
+        if first <= number <= last { expected[Int(crib)] = text }
+      }
+
+      expect pencilled_on(render(edit session, edit game)) == expected
+      session.send_keys(down)
+    }
+  }
+}
+
+test "a name and a color each go as far as they can" {
+  expect_whole_night(
+    ["w", note(9), "35"],
+    [(:window, 7, 12, "Cleo in yellow"), (:window, 13, 13, "Cleo in ?")],
+  )
+}
+
+fn purple_thread(name: Str) -> List<Stretch> {
+  text = "{name} in purple"
+  [
+    (:middle, 1, 2, "{name} in ?"),
+    (:middle, 3, 3, text),
+    (:door, 4, 14, text),
+    (:middle, 15, 20, text),
+    (:door, 21, 22, text),
+    (:window, 23, 24, text),
+  ]
+}
+
+test "an entry can be replaced or rubbed out wherever it shows" {
+  bo = "w{note(10)}{left}28"
+  ada = "{note(24)}{right}1"
+  expect_whole_night([bo], purple_thread("Bo"))
+  expect_whole_night([bo, ada], purple_thread("Ada"))
+  expect_whole_night([bo, ada, note(1), right, "1"], purple_thread("?"))
+}
+
+test "an entry goes through the notes that the list hides, and an empty list shows the morning" {
+  expect notes_on(screen_after(["wssss"])) == [6, 12, 13, 18]
+  opened = "wssss{down.repeat(3)}37\r"
+  for number in 18..=24 {
+    expect pencilled_on(frame_after([opened, down.repeat(number - 18)])) == match number {
+      18..=20 => ["Cleo in blue", blank, blank]
+      21..=23 => [blank, "Cleo in blue", blank]
+      else => [blank, "Cleo in ?", blank]
+    }
+  }
+
+  emptied = frame_after([opened, down.repeat(each(0, 6)), escape, "h"])
+  expect emptied.text().contains("Nobody wrote about that.")
+  expect pencilled_on(emptied) == [blank, "Cleo in ?", blank]
+}
+
+test "the pencil writes at the selected note of a narrowed list, or else in the morning" {
+  expect_whole_night(["wssss1", escape], [(:window, 1, 6, "Ada in ?")])
+  expect_whole_night(["wssssh{right}4", escape], [(:middle, 24, 24, "? in red")])
+}
+
+test "a wrong entry is accepted in silence, and leaves the marks and the hint alone" {
+  wrong = "w{note(9)}1"
+  expect_whole_night([wrong], [(:window, 7, 13, "Ada in ?")])
+  expect screen_after([wrong]).lines()[6..] == screen_after(["w", note(9)]).lines()[6..]
+  expect frame_after([wrong, " xw"]).runs() == frame_after([note(9)]).runs()
+
+  hinted = wrong + " xw2wi"
+  (_, some(hint)) = words_of(frame_after(["i"])).cut_text("╯ Note") else panic("there's no hint")
+  advice = hint.cut_text("out.").0
+  expect screen_after([hinted]).lines()[..6] == screen_after(["i"]).lines()[..6]
+  expect words_of(frame_after([hinted])).contains(advice)
+
+  back = frame_after([hinted, "w", escape, note(9)])
+  expect words_of(back).contains(advice) and pencilled_on(back) == ["Ada in ?", blank, blank]
+}
+
+test "a puts the pencil away and answers, and then w does nothing until another night" {
+  solved = "w{note(10)}{left}28w{right_answers}wa"
+  expect screen_after([solved]).contains("Good morning! That's everyone, without a hint.")
+  expect pencilled_on(frame_after([solved])) == ["Bo in purple", "Cleo in yellow", "Ada in red"]
+  expect frame_after([solved, each("w", "w1")]).runs() == frame_after([solved]).runs()
+
+  fresh = screen_after([solved, "n2"])
+  expect fresh.lines()[4].replace(" ", "") == "│AdaBoCleo│".repeat(4)
+  expect_whole_night([solved, "n2w"], [])
+}
+
+test "another night starts with the pencil away, and its menu's digits write nothing" {
+  expect screen_after(["w1", "n2"]).contains("Early bottle")
+  expect_whole_night(["w{right}1", "n2w"], [])
+  expect frame_after(["w", "n4w", escape]).runs() == frame_after(["w"]).runs()
+}
+
+test "a and i put the pencil away, and then do what they would have done" {
+  (marks, key) = (each("", "x", " \t \t \t \t", right_answers), each("a", "i"))
+  expect frame_after([marks, "w3", key]).runs() == frame_after([marks, key]).runs()
+}
+
+test "the arrows and Tab move the highlight, and go around at the ends" {
+  (keys, expected) = each(
+    ("", "Ada in ?"),
+    (right, "Bo in ?"),
+    ("\t", "Bo in ?"),
+    (left, "Cleo in ?"),
+    ("\t\t\t", "Ada in ?"),
+    (left + right, "Ada in ?"),
+  )
+  frame = play(night, ["w1\t2\t3\t", keys], (each(50, 80), 24))
+  expect ui.highlighted_text(frame).lines()[0] == expected
+}
+
+test "both cursors keep their places, and digits write nothing while the pencil is away" {
+  expect frame_after([right, "w", left, "w"]).runs() == frame_after([right]).runs()
+  expect frame_after(["w", left, "3w", right, "12345678w"]).runs()
+    == frame_after(["w", left, "3"]).runs()
+}
+
+test "each digit writes what the screen says that it does" {
+  (digit, word) = each(
+    ("1", "Ada"),
+    ("2", "Bo"),
+    ("3", "Cleo"),
+    ("4", "red"),
+    ("5", "yellow"),
+    ("6", "green"),
+    ("7", "blue"),
+    ("8", "purple"),
+  )
+  frame = play(night, ["w", digit], (each(50, 77, 78, 96), 24))
+  expect frame.text().contains("{digit} {word}")
+  expect pencilled_on(frame)[0] == if digit <= "3" { "{word} in ?" } else { "? in {word}" }
+}
