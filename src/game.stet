@@ -40,6 +40,8 @@ pub type Game {
   pub readonly is_pencil_out: Bool = false,
   // The crib that the pencil writes in.
   pub readonly pencil_crib: Crib = :window,
+  // What was in the way of an entry that has just been refused.
+  pub refusal: Entry? = none,
   pub menu: Menu? = none,
 }
   // The verdict is never stale.
@@ -268,5 +270,5 @@ pub fn Game.toggle_pencil(edit self) {
 pub fn Game.move_pencil(edit self, steps: Int) { @pencil_crib = @pencil_crib.along(steps) }
 
 pub fn Game.write(edit self, word: Word) {
-  _ = @pencil.write(Entry { word, crib: @pencil_crib, at: @current_note() })
+  @refusal = @pencil.write(Entry { word, crib: @pencil_crib, at: @current_note() })
 }

@@ -156,3 +156,54 @@ test "each digit writes what the screen says that it does" {
   expect frame.text().contains("{digit} {word}")
   expect pencilled_on(frame)[0] == if digit <= "3" { "{word} in ?" } else { "? in {word}" }
 }
+
+// Returns the refusal in the status, without its full stop.
+fn refusal_after(groups: [Str]) -> Text? {
+  rest = try screen_after(groups).cut_text(" You have ").1
+  "You have {rest.cut_text(".\n").0}"
+}
+
+const cleo_twice = "w{note(9)}3{right}3"
+
+test "a name can't be in two cribs, and the refusal gives the nearest clash" {
+  expect refusal_after([cleo_twice]) == "You have Cleo in the window crib at note 9"
+
+  late = "{cleo_twice}{note(24)}{left}23"
+  expect refusal_after([late]) == "You have Cleo in the window crib at note 13"
+  expect pencilled_on(frame_after([late])) == ["Bo in ?", blank, blank]
+
+  early = "{late}{note(1)}{right}3"
+  expect refusal_after([early]) == "You have Cleo in the window crib at note 7"
+  expect refusal_after([early, down]) is none
+}
+
+test "a crib can't have two colors" {
+  blue = "w{note(11)}{right}7"
+  expect_whole_night([blue], [(:middle, 7, 11, "? in blue")])
+  expect refusal_after([blue, note(13), "6"]) == "You have blue in the middle crib at note 11"
+  expect refusal_after([blue, note(13), "64"]) is none
+  expect_whole_night(
+    [blue, note(13), "64"],
+    [(:middle, 7, 11, "? in blue"), (:middle, 12, 13, "? in red")],
+  )
+}
+
+test "after any key a refusal is gone, and has left no trace" {
+  key = each(" ", "x", "z", "9", "1", "w", "a", "i", "?", "n", "c", "\r", "\t", "\x01", escape, up)
+  size = each((80, 24), (50, 16))
+  expect play(night, [cleo_twice, key], size).runs()
+    == play(night, [cleo_twice.trim_suffix("3"), key], size).runs()
+}
+
+test "a refusal stays when the mouse moves the list" {
+  wheel = "\x1b[<65;30;12M"
+  expect refusal_after([cleo_twice, wheel]) == refusal_after([cleo_twice])
+}
+
+test "a refusal covers a hint's words for one key, and moves nothing else" {
+  (before, size) = ("iw3{right}", each((80, 24), (50, 16)))
+  (hinted, refused) = (play(night, [before], size), play(night, [before, "3"], size))
+  expect words_of(hinted).contains("When you see why") and words_of(refused).contains("You have")
+  expect refused.text().cut_text(" You have").0 == hinted.text().cut_text(" Note").0
+  expect play(night, [before, "3 "], size).runs() == hinted.runs()
+}

@@ -1,6 +1,7 @@
 // Lays out the screen, and tells the player how things stand.
 import extra/term_ui as ui
 import extra/tui { Run }
+import ./entries { Entry }
 import ./game { Game, random_nights }
 import ./hints { Hint }
 import ./menus
@@ -43,6 +44,12 @@ const title_rows = 1
 
 // This runs again after every key, so the state only changes inside a handler.
 pub fn show(edit game: Game) {
+  // A refusal lasts until the next key, even one that does nothing else.
+  ui.intercept_keys(event => {
+    if event is :key(_, _) { game.refusal = none }
+    false
+  })
+
   if ui.is_pressed(:char('q')) { ui.quit() }
   ui.with_size((columns, rows) => {
     margin = Size(max(columns - widest, 0) / 2)
@@ -99,7 +106,8 @@ fn play_area(edit game: Game, columns: Size, rows: Size) {
 
   notebook_view.show(edit game, columns, notebook_rows, is_narrow)
   ui.column(padding: (1, 0), () => {
-    ui.column(height: :fixed(status_rows), () => ui.text(words))
+    // A refusal covers the status for a moment, and doesn't change its height.
+    ui.column(height: :fixed(status_rows), () => ui.text(game.refusal.map(in_the_way) else words))
     for row in keys { ui.styled_text(row, wraps: false) }
   })
 
@@ -152,6 +160,15 @@ fn explain(hint: Hint) -> Text {
   }
 
   "{subject} out {name} for the {hint.rules_out.question.title.lower_ascii()}. When you see why, cross {name} out."
+}
+
+fn in_the_way(clash: Entry) -> Text {
+  word = match clash.word {
+    :name(baby) => baby.title
+    :color(sleeper) => sleeper.name
+  }
+
+  "You have {word} in the {clash.crib.name} crib at note {clash.at + 1}."
 }
 
 // Fills each row with as many keys as fit, each with its word.
