@@ -1,7 +1,7 @@
 import extra/tui { Frame }
 import ./screens {
-  down, escape, home, keys_to_choose, left, notes_on, pencilled_on, play, render, right, up,
-  words_of,
+  down, escape, home, keys_to_choose, left, notes_on, page_down, pencilled_on, play, render, right,
+  up, words_of,
 }
 
 // The answers are Bo, Cleo, Ada, and Bo for the bottle.
@@ -206,4 +206,23 @@ test "a refusal covers a hint's words for one key, and moves nothing else" {
   expect words_of(hinted).contains("When you see why") and words_of(refused).contains("You have")
   expect refused.text().cut_text(" You have").0 == hinted.text().cut_text(" Note").0
   expect play(night, [before, "3 "], size).runs() == hinted.runs()
+}
+
+// Returns each row of the notes' panel, with its place on the screen.
+fn notes_panel(frame: Frame) -> List<(Int, Text)> {
+  rows = frame.text().lines()
+  is_top = rows.map(row => row.starts_with("╭") and not row.contains("Window crib"))
+  first = is_top.find(true) else panic("there are no notes")
+  last = rows.find_last_where(row => row.starts_with("╰")) else panic("the notes have no end")
+  List.filled_by(last + 1 - first, at => (first + at, copy rows[first + at]))
+}
+
+test "browsing is the same with the pencil out, and the notes stay put, at any width" {
+  set_time_limit(120s)
+  (earlier, later) = each(("", page_down), ("", "c{down}\r{down}"), ("i", escape))
+  rows = each(16, 18, 24)
+  for columns in 50..=96 {
+    expect notes_panel(play(night, [earlier, "w", later], (columns, rows)))
+      == notes_panel(play(night, [earlier, later], (columns, rows)))
+  }
 }

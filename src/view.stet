@@ -22,6 +22,19 @@ const playing_keys: List<(Text, Text)> = [
   ("x", "cross"),
   ("a", "answer"),
   ("i", "hint"),
+  ("w", "pencil"),
+  ("?", "help"),
+  ("q", "quit"),
+]
+
+// These take as many rows as the keys above, so that the notes stay put when the pencil comes out.
+const pencil_keys: List<(Text, Text)> = [
+  ("Enter", "open"),
+  ("←→", "crib"),
+  ("1-8", "write"),
+  ("a", "answer"),
+  ("i", "hint"),
+  ("w", "put away"),
   ("?", "help"),
   ("q", "quit"),
 ]
@@ -88,9 +101,17 @@ fn play_area(edit game: Game, columns: Size, rows: Size) {
   status_rows = max(tui.wrap([Run { text: words }], text_columns).size, 2)
   room = rows - sheet_view.height(is_narrow) - status_rows
 
-  offered = if game.is_solved() { solved_keys[..] } else { playing_keys[..] }
+  offered = if game.is_solved() {
+    solved_keys[..]
+  } else if game.is_pencil_out {
+    pencil_keys[..]
+  } else {
+    playing_keys[..]
+  }
+
+  // Only a narrow screen spares a second row for the keys.
   var keys = key_rows(offered, text_columns)
-  if room - keys.size - title_rows < notebook_view.usual_height(is_narrow) {
+  if not is_narrow or room - keys.size - title_rows < notebook_view.usual_height(is_narrow) {
     keys = last_keys(offered, text_columns)
   }
 

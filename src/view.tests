@@ -333,7 +333,7 @@ test "a wrong answer costs nothing, and doesn't say which part is wrong" {
   // Only the two rows of the status change.
   expect after.runs()[..21] == before.runs()[..21]
   expect status_on(after.text()).starts_with(
-    "Not quite: something there doesn't fit the notes. Nobody's awake yet, so take your time. Enter"
+    "Not quite: something there doesn't fit the notes. Nobody's awake yet, so take your time. ←→"
   )
 }
 
@@ -342,11 +342,19 @@ test "the key line doesn't break between a and answer" {
 }
 
 test "at any width, each key is on the same row as its word" {
-  (keys, offered) = each(("", playing_keys), ("{right_answers}a", solved_keys))
+  (keys, offered) = each(("", playing_keys), ("w", pencil_keys), ("{right_answers}a", solved_keys))
   for columns in 50..=100 {
     screen = play(Game(:quiet, 1, short_puzzle()), [keys], (columns, 24)).text()
-    for (key, action) in offered { expect screen.contains(" {key} {action}") }
+    for (key, action) in offered {
+      gives_way = keys == "" and key == "Enter" and 78 <= columns < 88
+      expect screen.contains(" {key} {action}") != gives_way
+    }
   }
+}
+
+test "at 80 by 24 the key line offers w" {
+  expect screen_after([]).lines()[23].contains("w pencil")
+  expect screen_after(["w"]).lines()[23].contains("w put away")
 }
 
 test "the title has the whole of the night's number, however long it is" {
