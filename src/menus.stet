@@ -5,7 +5,6 @@ import ./style { faint, key_style }
 
 const rules = """
   Ada, Bo and Cleo look exactly alike, and Mom and Dad were up all night. From their notes, work out who is in each crib now, and who has had the early bottle.
-
   Every note is true, and every move and change of clothes is written down. There's one sleeper of each color, and just one baby had the bottle. Find a name, and follow that baby by crib or by sleeper. When a parent isn't sure who went back where, the sleepers still know. You never need to guess.
   """
 
@@ -25,16 +24,39 @@ const keys: List<(Text, Text)> = [
   ),
   ("a", "Answer. A wrong answer costs nothing."),
   ("i", "Get a hint: the notes that rule out a name."),
+  ("w", "Take out the pencil, to write who is where at any note."),
   ("n q", "Start another night, or quit."),
 ]
 
-// Returns true when the player closes it.
-pub fn help() -> Bool {
-  ui.panel("How to play · Esc goes back", height: :fill, padding: (1, 0), () => {
+const pencil_rules = """
+  The cribs show what you've pencilled in for the moment just after the open or selected note, or the morning if the list is empty.
+
+  A name or a color follows its baby through every sure move, both ways. It stops where a parent isn't sure who went back in its crib. A color also stops at a change of clothes that names its crib or that color.
+
+  An entry is refused if it would put a name or a color in two cribs, or two colors in one. The pencil never says whether you're right.
+  """
+
+const pencil_keys: List<(Text, Text)> = [
+  ("← → Tab", "Move to another crib."),
+  ("1 2 3", "Pencil in Ada, Bo or Cleo, in place of any other name."),
+  ("4 to 8", "Pencil in red, yellow, green, blue or purple, in place of any other color."),
+  ("", "Where an entry shows, its own digit rubs it out, everywhere."),
+  ("w", "Put the pencil away. All that you wrote is kept."),
+  ("a i", "Put it away, and then answer or get a hint."),
+  ("↑ ↓", "Browse as usual, and with Enter, Esc, c, s, h and p too."),
+  ("n q", "Start another night, or quit."),
+]
+
+// Each of these returns true when the player closes it.
+pub fn help() -> Bool { help_page("How to play", rules, keys) }
+pub fn pencil_help() -> Bool { help_page("The pencil", pencil_rules, pencil_keys) }
+
+fn help_page(title: Str, introduction: Str, actions: [(Text, Text)]) -> Bool {
+  ui.panel("{title} · Esc goes back", height: :fill, padding: (1, 0), () => {
     ui.scroll("help", () => {
-      ui.text(rules)
+      ui.text(introduction)
       ui.label("")
-      for (key, action) in keys {
+      for (key, action) in actions {
         ui.row(() => {
           ui.label(key, style: key_style, width: :fixed(9))
           ui.text(action, width: :fill)

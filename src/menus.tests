@@ -1,7 +1,7 @@
 import ./game { Game }
 import ./nursery { Baby }
 import ./samples { short_puzzle }
-import ./screens { keys_to_choose, play, right }
+import ./screens { escape, keys_to_choose, play, right }
 
 fn screen_after(groups: [Str]) -> Text { play(Game(:quiet, 1, short_puzzle()), groups).text() }
 
@@ -49,8 +49,18 @@ test "Space and x do what the help says, whatever has been crossed out or chosen
   }
 }
 
-test "the help is whole at 80 by 24" {
-  shown = screen_after(["?"]).replace("│", " ").words().list().join(" ")
-  written = "{rules} {keys.map(((key, action)) => "{key} {action}").join(" ")}"
+test "each help is whole at 80 by 24" {
+  (opening, introduction, actions) = each(("?", rules, keys), ("w?", pencil_rules, pencil_keys))
+  shown = screen_after([opening]).replace("│", " ").words().list().join(" ")
+  written = "{introduction} {actions.map(((key, action)) => "{key} {action}").join(" ")}"
   expect shown.contains(written.words().list().join(" "))
+}
+
+test "the help mentions w, and explains the pencil only while it's out" {
+  expect screen_after([each("?", "ww?")]).contains("w        Take out the pencil")
+  expect screen_after(["w?"]).contains("The pencil · Esc goes back")
+}
+
+test "the pencil's help leaves the pencil out, and what it wrote as it was" {
+  expect screen_after(["w1?", "12w{right}a", each(escape, "?", "\r")]) == screen_after(["w1"])
 }

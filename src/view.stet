@@ -77,7 +77,8 @@ pub fn show(edit game: Game) {
 fn page(edit game: Game, columns: Size, rows: Size) {
   if game.menu == some(:help) {
     title_bar(game)
-    if menus.help() { game.menu = none }
+    is_closed = if game.is_pencil_out { menus.pencil_help() } else { menus.help() }
+    if is_closed { game.menu = none }
     return
   }
 
