@@ -3,7 +3,7 @@ import sockets { FakeSignals }
 import system { FakeEnv, FakeLog, FakeStdin, FakeStdout }
 import unix { FakeTerminal }
 import extra/tui { Dimension, Frame, Pane, Run }
-import ./screens { down, end, escape, page_down, right, up, words_of }
+import ./screens { down, end, escape, page_down, pencilled_on, right, up, words_of }
 
 with Env = FakeEnv.new(),
   Log = FakeLog.new(),
@@ -76,7 +76,7 @@ fn screen_after(groups: [Str]) -> Frame {
 }
 
 const some_keys: List<Text> =
-  "c S x a i ? n".words().map(key => copy key) + [" ", "\t", "\r", escape, down, right, end]
+  "c S x a i ? n w 4".words().map(key => copy key) + [" ", "\t", "\r", escape, down, right, end]
 
 // tmux and slow links pass on in one piece what was typed a key at a time.
 test "two keys do the same whether they arrive together or apart" {
@@ -105,6 +105,29 @@ test "keys do nothing while the window is too small, and then the game is back a
   resize_after(5500ms, 49, 24)
   resize_after(5700ms, 80, 24)
   expect screen_after(["xs\r", "x", "i", "n", escape]).runs() == before.runs()
+}
+
+test "the least screen has the pencil beside a hint of 22 notes, and a smaller one can't write" {
+  run_as_written()
+  Env.arguments = ["--level", "sleepless", "--night", "16155"]
+  (Terminal.columns, Terminal.rows) = (50, 16)
+  opening = "ix".repeat(5) + "iw"
+  frame = screen_after([opening])
+  expect pencilled_on(frame) == ["? in ?", "? in ?", "? in ?"]
+  for part in [
+    "Notes 1, 5, 7, 8, 10, 11, 12, 14, 15, 16, 17, 18, 22, 25, 26, 27, 28, 29, 30, 33, 34 and 35 rule out Cleo for the early bottle. When you see why, cross Cleo out.",
+    "1 Ada 5 yellow",
+    "2 Bo 6 green",
+    "3 Cleo 7 blue",
+    "4 red 8 purple",
+    "Spit-up. Changed the door-crib┃│ │ baby into red.",
+  ] {
+    expect words_of(frame).contains(part)
+  }
+
+  resize_after(2500ms, 49, 16)
+  resize_after(3500ms, 50, 16)
+  expect pencilled_on(screen_after([opening, "1", "2"])) == ["Ada in ?", "? in ?", "? in ?"]
 }
 
 type Columns = Int where 50 <= it <= 100
@@ -152,8 +175,8 @@ test "after any spell in a window that's too small, the screen is exactly as it 
   Env.arguments = ["--level", "sleepless", "--night", "1"]
   (Terminal.columns, Terminal.rows) = (columns, rows)
 
-  // The list, the help or an open note has been scrolled to begin with.
-  scrolled = each(down.repeat(25) + up, "?{page_down}", "{down}\r{page_down}")
+  // The list, the help or an open note has been scrolled to begin with, or the pencil has refused.
+  scrolled = each(down.repeat(25) + up, "?{page_down}", "{down}\r{page_down}", "w{end}4\t4")
   keys = scrolled + keys_from(some_keys + sized_keys, earlier)
   before = screen_after([keys])
 

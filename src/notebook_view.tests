@@ -5,7 +5,7 @@ import ./nursery { Baby }
 import ./puzzle { Puzzle, Question }
 import ./samples { game_with_moves, history_of, notes_of, short_night }
 import ./screens {
-  down, end, escape, keys_to_choose, notes_on, page_down, play, render, up, words_of,
+  down, end, escape, keys_to_choose, notes_on, page_down, pencilled_on, play, render, up, words_of,
 }
 
 // A note as it should read on the screen.
@@ -165,6 +165,19 @@ test "the least screen has the marks, a hint of 22 notes, and the whole of the s
   expect frame.text().contains("? help")
 }
 
+fn expect_whole_pencil(frame: Frame, game: Game) {
+  at = if game.selected_row() is some(row) { game.shown()[row] } else { game.notes().size - 1 }
+  expect pencilled_on(frame) == Crib.all.map(crib => {
+    (baby, sleeper) = (game.pencil.name_in(crib, at), game.pencil.color_in(crib, at))
+    "{baby?.title else "?"} in {sleeper?.name else "?"}"
+  })
+
+  digits = ["1 Ada", "2 Bo", "3 Cleo", "4 red", "5 yellow", "6 green", "7 blue", "8 purple"]
+  screen = frame.text()
+  expect digits.all(digit => screen.contains(digit))
+  expect Crib.all.all(crib => screen.contains(crib.title))
+}
+
 // What every screen from 50 by 16 up has to have, while it shows the list.
 fn expect_nothing_cut(frame: Frame, game: Game) {
   (screen, words) = (frame.text(), words_of(frame))
@@ -173,9 +186,17 @@ fn expect_nothing_cut(frame: Frame, game: Game) {
   }
 
   (top, _) = screen.cut_text("[c]rib")
-  expect Question.all.all(question => top.contains(question.title))
-  if not game.is_solved() { expect Baby.all.all(baby => top.count(baby.title) == 4) }
-  if game.verdict is none and game.hint is some(hint) {
+  if game.is_pencil_out {
+    expect_whole_pencil(frame, game)
+  } else {
+    expect Question.all.all(question => top.contains(question.title))
+    if not game.is_solved() { expect Baby.all.all(baby => top.count(baby.title) == 4) }
+  }
+
+  if game.refusal is some(clash) {
+    expect words.contains("╯ You have ")
+      and words.contains(" in the {clash.crib.name} crib at note {clash.at + 1}. ")
+  } else if game.verdict is none and game.hint is some(hint) {
     (_, some(status)) = words.cut_text("╯ Note") else panic("there's no hint in {screen}")
     expect status.split_in(ascii_set(" ,")).filter_map(word => word.to_int())
       == hint.notes.map(at => at + 1)
@@ -210,9 +231,26 @@ test "the longest notes are whole on the shortest screens, beside a hint of any 
   }
 }
 
+test "the pencil and the longest notes are whole there too, with or without a refusal" {
+  set_time_limit(120s)
+  var game = game_with_moves(each(0..=33))
+  game.ask_for_hint()
+  for size in [(50, 16), (50, 17), (77, 16), (78, 16), (79, 16)] {
+    var session = ui.Session.new(size), played = copy game
+    for keys in ["w{end}{up}35", "\t5"] {
+      session.send_keys(keys)
+      frame = render(edit session, edit played)
+      expect_nothing_cut(frame, played)
+    }
+
+    expect played.refusal is not none
+  }
+}
+
 test "every note is whole on the least screen, beside a long hint or the morning's greeting" {
   var game = Game.deal(:sleepless, 16155), session = ui.Session.new((50, 16))
-  session.send_keys(each("", "ix".repeat(5) + "i" + escape, "ix".repeat(8) + "a"))
+  hinted = "ix".repeat(5) + "i"
+  session.send_keys(each("", hinted + escape, hinted + "w35" + escape, "ix".repeat(8) + "a"))
   _ = render(edit session, edit game)
   expect_each_note_whole(game, (50, 16))
 }
@@ -220,7 +258,7 @@ test "every note is whole on the least screen, beside a long hint or the morning
 type Rows = Int where 16 <= it <= 24
 type Step = press(u8) | resize(Columns, Rows)
 
-const list_keys: List<Text> = "c s h p i ix a".words().map(key => copy key) + [
+const list_keys: List<Text> = "c s h p i ix a w w35 8".words().map(key => copy key) + [
   " ",
   up,
   down,
@@ -229,6 +267,7 @@ const list_keys: List<Text> = "c s h p i ix a".words().map(key => copy key) + [
   page_down,
   escape,
   "\r\r",
+  "\t3",
   "\x1b[<64;30;9M",
   "\x1b[<0;30;9M",
 ]

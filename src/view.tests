@@ -1,7 +1,7 @@
 import extra/tui { Frame }
 import ./dealer { Level }
 import ./events { Event }
-import ./nursery { Nursery }
+import ./nursery { Crib, Nursery }
 import ./puzzle { Puzzle }
 import ./samples {
   bedtime, game_with_moves, history_from, history_of, notes_of, nursery_of, short_night,
@@ -235,16 +235,18 @@ test "a narrow screen cuts nothing off" {
 }
 
 test "no keys panic, on a screen of any size" (keys: List<u8>, columns: u8, rows: u8) {
-  choices: List<Text> = "c s h p C H x a i n 2 ? \x1b[A \x1b[B \x1b[C \x1b[D \x1b[F \x1b[6~".words()
-      .map(key => copy key)
-    + [" ", "\t", "\r", "\x1b", right_answers]
+  choices: List<Text> =
+    "c s h p C H x a i n w 2 4 ? \x1b[A \x1b[B \x1b[C \x1b[D \x1b[F \x1b[6~".words()
+        .map(key => copy key)
+      + [" ", "\t", "\r", "\x1b", right_answers]
   groups = keys.first_items(40).map(key => choices[key % choices.size])
   frame = play(Game(:quiet, 1, short_puzzle()), groups, (Int(columns), Int(rows)))
   expect columns < 50 or rows < 24 or frame.text().contains("Which Baby Was That")
 }
 
 // The keys that play the game, and two runs of keys that fill the sheet in.
-const every_move: List<Text> = "c s h p C S H P x a i".words().map(key => copy key)
+const every_move: List<Text> = "c s h p C S H P x a i w 1 2 3 4 5 6 7 8".words()
+    .map(key => copy key)
   + [" ", "\t", "\r", escape, up, down, left, right, end, right_answers, " \t \t \t \t"]
 
 // Makes the same moves in both games, and returns each pair of screens until one game is solved.
@@ -300,6 +302,14 @@ fn without_names(frame: Frame) -> List<List<Run>> {
   frame.runs().filter(row => not row.map(run => run.text).join("").contains("! So "))
 }
 
+// The second is the short night with other names, so all four of its answers differ.
+fn games_with_other_answers() -> (Game, Game) {
+  renamed = [Event.recognized(:wearing(:red), :bo), :recognized(:in_crib(:middle), :cleo)]
+    + short_night[2..]
+  start = nursery_of([:bo, :cleo, :ada], [:red, :yellow, :green], :cleo)
+  (game_of(short_night, history_of(short_night)), game_of(renamed, history_from(start, renamed)))
+}
+
 // The test above can't see an answer leak, since the same notes always have the same answers.
 test "without a hint, only the notes' words tell one set of answers from another" (
   choices: List<u8>,
@@ -307,13 +317,7 @@ test "without a hint, only the notes' words tell one set of answers from another
 ) {
   set_time_limit(120s)
 
-  // This is the short night with other names, so all four of its answers differ.
-  renamed = [Event.recognized(:wearing(:red), :bo), :recognized(:in_crib(:middle), :cleo)]
-    + short_night[2..]
-  start = nursery_of([:bo, :cleo, :ada], [:red, :yellow, :green], :cleo)
-  first = game_of(short_night, history_of(short_night))
-  second = game_of(renamed, history_from(start, renamed))
-
+  (first, second) = games_with_other_answers()
   allowed = every_move.filter(keys => keys != "i")
 
   // The sheet may start out right for just the first night, which mustn't show before `a`.
@@ -322,6 +326,24 @@ test "without a hint, only the notes' words tell one set of answers from another
   for (one, other) in side_by_side(first, second, moves, (if is_narrow { 77 } else { 80 }, 24)) {
     expect without_names(one) == without_names(other)
   }
+}
+
+// Every entry is tried at every note, on top of those that were accepted before it.
+test "the pencil treats a right entry just as it does a wrong one" {
+  set_time_limit(120s)
+  (first, second) = games_with_other_answers()
+  var moves: List<Text> = ["w"]
+  for _ in short_night {
+    for _ in Crib.all {
+      moves += "1 2 3 4 5 6 7 8".words().map(key => copy key) + [right]
+    }
+
+    moves.push(down)
+  }
+
+  pairs = side_by_side(first, second, moves, (80, 24))
+  expect pairs.any(pair => pair.0.text().contains("You have"))
+  for (one, other) in pairs { expect without_names(one) == without_names(other) }
 }
 
 test "a wrong answer costs nothing, and doesn't say which part is wrong" {
