@@ -52,6 +52,9 @@ pub type Game {
   claim if @hint is some(hint) { is_sound(hint, @puzzle) }
   claim if @shows_hint { @hint is not none }
   claim if @is_open { @bookmark < @puzzle.notes.size }
+  // The pencil goes by this night's notes, and never covers the replay.
+  claim @pencil.events == events_of(@puzzle.notes)
+  claim if @is_pencil_out { @verdict != some(:right) }
 
 pub fn Game.new(level: Level, number: Size, take puzzle: Puzzle) -> Game {
   Game { level, number, pencil: Pencil(events_of(puzzle.notes)), puzzle }
@@ -104,6 +107,15 @@ pub fn Game.selected_row(self) -> Size? {
 // Returns the position of the open or selected note. If the list is empty, it's the last of the
 // night, since just after that is the morning.
 pub fn Game.current_note(self) -> Size {
+  claim result < @puzzle.notes.size
+  claim if @is_open {
+    result == @bookmark
+  } else if @shown().is_empty() {
+    result == @puzzle.notes.size - 1
+  } else {
+    @is_selected(result)
+  }
+
   if @is_open { return @bookmark }
   @shown()[@selected_row() else return @puzzle.notes.size - 1]
 }
@@ -264,11 +276,23 @@ pub fn Game.ask_for_hint(edit self) {
 pub fn Game.is_in_hint(self, at: Size) -> Bool { @hint is some(hint) and hint.notes.has(at) }
 
 pub fn Game.toggle_pencil(edit self) {
+  // Every entry is kept, and so are the marks, the hint and both cursors.
+  claim identical(self, Game { ..old self, is_pencil_out: @is_pencil_out })
+
   if not @is_solved() { @is_pencil_out = not @is_pencil_out }
 }
 
 pub fn Game.move_pencil(edit self, steps: Int) { @pencil_crib = @pencil_crib.along(steps) }
 
 pub fn Game.write(edit self, word: Word) {
+  // **Writing never changes the marks, a hint or the verdict.**
+  claim identical(self, Game { ..old self, pencil: @pencil, refusal: @refusal })
+
+  // Only this word is written, and only where the player is.
+  claim every entry in @pencil.written {
+    (old @pencil.written).has(entry)
+      or entry == Entry { word, crib: @pencil_crib, at: (old self).current_note() }
+  }
+
   @refusal = @pencil.write(Entry { word, crib: @pencil_crib, at: @current_note() })
 }
