@@ -127,8 +127,65 @@ fn replayed(screen: Str) -> World {
   }
 }
 
-// Steps back through the replay, and checks that each note's words are true of it.
-fn check_replay(terminal: net.Conn, edit screen: tui.Pane, notes: [List<Text>], truth: [Text]) {
+// Starts from the window crib, and comes back around to it.
+fn keys_to_pencil(crib: Size, word: Str) -> Text {
+  digit = (babies + colors).find_where(each => each == word) else panic("{word} has no digit")
+  "\t".repeat(crib) + "{digit + 1}" + "\t".repeat(3 - crib)
+}
+
+// Pencils in the morning's names, and steps back through the night, adding each sleeper that a note
+// puts in a crib. Returns what the pencil showed at each note, with "?" for what it didn't know.
+fn use_pencil(
+  terminal: net.Conn,
+  edit screen: tui.Pane,
+  notes: [List<Text>],
+  truth: [Text],
+) -> List<World> {
+  var pages = List<World>(), keys = "w\x1b[F"
+  for crib in 0..3 { keys += keys_to_pencil(crib, truth[crib]) }
+  for at, words in reverse notes {
+    terminal.add((keys + if pages.is_empty() { "\r" } else { "\x1b[A" }).bytes)
+    row = wait_for(terminal, edit screen, "Note {at + 1} of").lines()[4].replace("│", " ")
+    cells = row.lower_ascii().words().map(word => copy word)
+    page = World { answers: [0, 3, 6].map(i => cells[i]), sleepers: [2, 5, 8].map(i => cells[i]) }
+
+    keys = ""
+    if words.filter_map(word => cribs.find(word)) is [crib]
+        and words.filter(word => colors.has(word)) is [color]
+        and page.sleepers[crib] == "?" {
+      keys = keys_to_pencil(crib, color)
+    }
+
+    pages.insert(0, page)
+  }
+
+  terminal.add("\rw".bytes)
+  pages
+}
+
+// All that was pencilled was true, so all that the pencil showed has to be.
+fn check_pencil(pages: [World], moments: [World]) {
+  if pages[pages.size - 1].answers.has("?") or pages.all(page => page.sleepers == ["?", "?", "?"]) {
+    panic("the pencil didn't write")
+  }
+
+  for at, page in pages {
+    for crib in 0..3 {
+      if not ["?", moments[at].answers[crib]].has(page.answers[crib])
+          or not ["?", moments[at].sleepers[crib]].has(page.sleepers[crib]) {
+        panic("at note {at + 1} the pencil showed {page}, but it was {moments[at]}")
+      }
+    }
+  }
+}
+
+// Steps back through the replay, checks that each note's words are true of it, and returns it.
+fn check_replay(
+  terminal: net.Conn,
+  edit screen: tui.Pane,
+  notes: [List<Text>],
+  truth: [Text],
+) -> List<World> {
   var moments = List<World>()
   for at in reverse 0..notes.size {
     terminal.add(if moments.is_empty() { "\r".bytes } else { "\x1b[A".bytes })
@@ -142,6 +199,8 @@ fn check_replay(terminal: net.Conn, edit screen: tui.Pane, notes: [List<Text>], 
       panic("note {at + 1} isn't true of the replay: {words.join(" ")}")
     }
   }
+
+  moments
 }
 
 // Starts from the first name, which is where the cursor is on a new night.
@@ -174,6 +233,7 @@ fn play(level: Str, night: Size, uses_hints: Bool) {
   var screen = tui.Pane.new(96, 60, 0)
   shown = wait_for(terminal, edit screen, "q quit")
   [truth] = possible_answers(shown) else panic("this doesn't have exactly one answer: {shown}")
+  pencilled = use_pencil(terminal, edit screen, notes_on(shown), truth)
   if uses_hints {
     for _ in 0..8 { follow_hint(terminal, edit screen, truth) }
   } else {
@@ -182,7 +242,8 @@ fn play(level: Str, night: Size, uses_hints: Bool) {
 
   terminal.add("a".bytes)
   _ = wait_for(terminal, edit screen, "Good morning!")
-  check_replay(terminal, edit screen, notes_on(shown), truth)
+  moments = check_replay(terminal, edit screen, notes_on(shown), truth)
+  check_pencil(pencilled, moments)
   terminal.add("q".bytes)
   _ = wait_for(terminal, edit screen, "To play this night again: --level {level} --night {night}")
 
