@@ -27,13 +27,33 @@ A night is `quiet` (14 notes), `restless` (24) or `sleepless` (36). On the last 
 | x | Cross that name out, or bring it back |
 | a | Answer. Once you're right, the cribs replay the night as you move through the notes |
 | i | Get a hint: the notes that rule out a name |
+| w | Take the pencil out, or put it away |
 | ?, n, q | Help, another night, quit. Quitting prints the options that play this night again |
+
+### The pencil
+
+The sheet is for the morning, and the pencil is for the middle of the night. While it's out, the cribs show what you've pencilled in for the moment just after the open or selected note, as in `Cleo in yellow` or `? in ?`. If the list is empty, they show the morning.
+
+| Key | What it does while the pencil is out |
+|-|-|
+| ← →, Tab | Move to another crib |
+| 1, 2, 3 | Pencil in Ada, Bo or Cleo, in place of any other name |
+| 4 to 8 | Pencil in red, yellow, green, blue or purple, in place of any other color |
+| The same digit | Rub that entry out, everywhere |
+| a, i | Put the pencil away, and then answer or get a hint |
+| ? | Explain the pencil |
+
+Browsing works as usual, and Space and x do nothing.
+
+The game does the copying, and you do the reasoning. An entry follows its baby forward and backward through every move that the parent is sure of. It stops where they aren't sure who went back in its crib. A color also stops at a change of clothes that names its crib or that color. Nothing else is filled in.
+
+An entry is refused if it would put a name or a color in two cribs, or two colors in one, and the status then says what's in the way. Any other is accepted, even if the notes rule it out.
 
 ## How sure it is
 
 **Proved,** of the game's state. No proof reaches the screen, the keys or the English:
 - Each baby is in exactly one crib at every moment.
-- An answer sheet is judged right exactly when all four answers are the true ones. Handing in a wrong one changes nothing but the verdict.
+- An answer sheet is judged right exactly when all four answers are the true ones. Handing in a wrong one gives the verdict and puts the pencil away, and changes nothing else.
 - Each question always has a name left, and marking one question leaves the others alone.
 - Choosing a name, moving the choice or taking it back never changes the crosses under it.
 - The replay stays locked until the sheet is right and has been judged, and marking a name never judges it. Once it's unlocked, it shows the nursery just after the open or selected note, however the list is narrowed, or the morning if the list is empty.
@@ -42,6 +62,10 @@ A night is `quiet` (14 notes), `restless` (24) or `sleepless` (36). On the last 
 - The list has exactly the notes that match the filter, or the hint's notes, in order. `is_wanted` in src/filter.stet says what matches.
 - Narrowing to one crib never hides a note that puts a different baby there. Narrowing to one sleeper never hides a note that puts it on a different baby, but may hide one that takes it off.
 - Opening a note opens the selected one, and it steps through the whole night, whatever the filter hides. Drawing its neighbors is only tested.
+- If all that you've pencilled is true, so is all that the pencil shows, at every note, however the night really went. It holds no entry that you didn't write. That an entry goes as far as it should, and no further, is only tested.
+- The pencil never shows one baby or one sleeper in two cribs at once, whatever you write.
+- An entry is only refused for clashing with another that you wrote, and then the pencil is unchanged. That the refusal gives the nearest clash, and which entry is replaced, are only tested.
+- Writing changes nothing in the game but the pencil and its refusal, so never a mark, a hint or the verdict. Taking the pencil out or putting it away keeps all of those, every entry and both cursors.
 
 The compiler also keeps the screen's code from asking for an answer outright. It could still work one out from the notes.
 
@@ -55,11 +79,12 @@ Those are about what a note means, which `allows` in src/events.stet defines.
 - That dealing a night and finding a hint finish, and pass those checks. The proofs say nothing of a call that panics.
 - That a night comes out by following threads, and never without the sleepers, and that a hint doesn't mislead when it's read by itself.
 - That a note's English says what it means, and that the filters go by those words and by the clock.
-- That the keys do what they should, even when two arrive together, and that the screen, narrow or wide, shows the game's list, marks, hint and replay, and the whole of an open note's neighbors.
-- That from 50 by 16 up the marks, the hint and the selected note are whole, that a smaller window says so, and that resizing changes nothing in the game.
-- That an unsolved night's screen gives nothing away. The same keys are pressed on two nights with different histories, and on two with different answers.
+- That the keys do what they should, even when two arrive together, and that the screen, narrow or wide, shows the game's list, marks, pencil, hint and replay, and the whole of an open note's neighbors.
+- That the pencil shows and refuses just what a slow model does, which reads the notes as English.
+- That from 50 by 16 up the marks or the pencil, the hint or a refusal, and the selected note are whole, that a smaller window says so, and that resizing changes nothing in the game.
+- That an unsolved night's screen gives nothing away, and the pencil doesn't say whether you're right. The same keys are pressed on two nights with different histories, and on two with different answers.
 
-test/run.stet plays 123 nights of the built game from the screen alone, with a solver of its own that reads the English, and checks each note against the replay.
+test/run.stet plays 123 nights of the built game from the screen alone, with a solver of its own that reads the English, and checks each note, and what the pencil showed of true entries, against the replay.
 
 ## The code
 
@@ -69,5 +94,5 @@ test/run.stet plays 123 nights of the built game from the screen alone, with a s
 | solver, puzzle | Every morning that the notes allow, and a night that has just one |
 | threads | Reasoning as a player does, for the dealer and the hints |
 | dealer, wording | Making up a night, and putting it into words |
-| filter, sheet, hints, game | What the player can do |
-| view, sheet_view, notebook_view, menus, style, window, main | The screen and the keys |
+| filter, sheet, entries, pencil, hints, game | What the player can do |
+| view, sheet_view, pencil_view, notebook_view, menus, style, window, main | The screen and the keys |
