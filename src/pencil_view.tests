@@ -195,6 +195,12 @@ test "after any key a refusal is gone, and has left no trace" {
     == play(night, [cleo_twice.trim_suffix("3"), key], size).runs()
 }
 
+test "a key that puts one refusal away can bring another" {
+  expect refusal_after([cleo_twice, "3"]) == "You have Cleo in the window crib at note 9"
+  expect refusal_after(["w{note(9)}35{right}3", "5"])
+    == "You have yellow in the window crib at note 9"
+}
+
 test "a refusal stays when the mouse moves the list" {
   wheel = "\x1b[<65;30;12M"
   expect refusal_after([cleo_twice, wheel]) == refusal_after([cleo_twice])

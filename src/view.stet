@@ -57,11 +57,14 @@ const title_rows = 1
 
 // This runs again after every key, so the state only changes inside a handler.
 pub fn show(edit game: Game) {
-  // A refusal lasts until the next key, even one that does nothing else.
-  ui.intercept_keys(event => {
-    if event is :key(_, _) { game.refusal = none }
-    false
-  })
+  // A refusal lasts until the next key, even one that does nothing else. Intercepting slows every
+  // key, so it's only done while there's a refusal to put away.
+  if game.refusal is not none {
+    ui.intercept_keys(event => {
+      if event is :key(_, _) { game.refusal = none }
+      false
+    })
+  }
 
   if ui.is_pressed(:char('q')) { ui.quit() }
   ui.with_size((columns, rows) => {
