@@ -1,9 +1,11 @@
 # Notes
 
 ## Open questions
-- Should a refusal be shown beside a hint? The ticket says that a hint stays while the pencil is out,
-  and also that the status says what's in the way. For now the refusal covers the hint's words until
-  the next key, as "Not quite" does, and the hint's notes stay listed and starred.
+- What if the third name would put its baby in two cribs at another note? The ticket says to fill it
+  in, but rule 11 comes first. For now my own name is accepted, the third crib stays blank, and there's
+  no message. On restless night 1, write Bo by the window at note 1, and then do the ticket's case 1.
+- Should a third name outlast the names that it came from? The ticket doesn't say, but a wrong one
+  would then still show after I'd rubbed out all my mistakes, against rule 10. For now it goes with them.
 
 ## Rules that must always hold
 1. Every note is true of the night that really happened.
@@ -16,9 +18,10 @@
 7. Choosing names and then taking the choice back leaves my crosses exactly as they were.
 8. Every question always has a name left, and marking one never changes another.
 9. Resizing the window never changes my game.
-10. If all that I've pencilled is true, so is all that the pencil shows, at every note.
+10. If all that I've pencilled is true, so is all that the pencil shows, at every note. A name that the
+    game filled in doesn't count as one that I've pencilled.
 11. The pencil never shows one baby or one sleeper in two cribs at once, whatever I write.
-12. Writing never changes my marks or a hint, and never tells me whether I'm right.
+12. Writing, or filling in a name, never changes my marks or a hint, and never tells me whether I'm right.
 
 ## Other rules that a player would notice
 - Every move and change of clothes is written down, though a parent may be unsure which way two
@@ -50,15 +53,23 @@
   note, or the morning if the list is empty. The digits' meanings take the place of the bottle's marks.
 - An entry is one name or one color. It follows its baby through every sure move, both ways, whatever
   the list hides. It stops at a muddle of its crib, and a color also stops at a change whose words name
-  its crib or that color. Nothing else is filled in, by elimination or after a change.
+  its crib or that color. No color is filled in, by elimination or after a change.
+- When I write a name, new or in place of another, and just one crib then has no name at the note that
+  I'm on, the remaining baby is filled in there, unless that entry would be refused. There's no message,
+  and the highlight stays put. Nothing else fills one in: not rubbing out, a color, a refused entry,
+  moving through the notes or another third name.
+- A third name looks, travels and is rubbed out like any other, and counts as one of the two at another
+  note. It can be in the way of an entry, even one that would replace a name that it came from.
+- A third name stays only while, at some note that it reaches, the other two cribs have names that I
+  wrote, or third names that stay without its help. So rubbing out one name can take several with it.
 - Wherever an entry shows, its own digit rubs it out everywhere, and another of its kind replaces it
   everywhere.
 - An entry is refused if, at a note that it would reach, a name or a color would be in two cribs, or a
   crib would have two colors. The entry that it would replace doesn't count, and neither does bedtime,
   before the first note. Any other is accepted in silence, even one that the notes rule out.
 - A refusal changes nothing. It gives the clash nearest the note that I'm on: on a tie the earlier note,
-  and then the crib nearest the window. It covers the status, even a hint, until the next key. The
-  mouse, a resize, Ctrl-L and Ctrl-Z don't count as keys.
+  and then the crib nearest the window. It covers the status, even a hint's words, until the next key,
+  and the hint's notes stay listed and starred. The mouse, a resize, Ctrl-L and Ctrl-Z don't count as keys.
 - While the pencil is out, Space and x do nothing, and a and i put it away first. Putting it away keeps
   every entry, and both cursors keep their places. While it's away, digits write nothing.
 - Once the night is solved, w does nothing. Another night starts with the pencil away, and nothing written.
