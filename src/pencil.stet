@@ -6,10 +6,15 @@ import ./nursery { Baby, Color, Crib, Nursery }
 import ./solver { fits }
 
 // Each entry is kept just as it was written, and where else it shows is worked out from that.
-pub type Pencil { pub readonly events: List<Event>, pub readonly written: List<Entry> = [] }
-  claim every entry in @written { entry.at < @events.size }
-  claim every one in @written {
-    every other in @written {
+pub type Pencil {
+  pub readonly events: List<Event>,
+  pub readonly written: List<Entry> = [],
+  // The third names, which the game wrote and the player didn't.
+  pub readonly filled: List<Entry> = [],
+}
+  claim every entry in @written + @filled { entry.at < @events.size }
+  claim every one in @written + @filled {
+    every other in @written + @filled {
       every at in 0..@events.size { not contradict(one, other, @events, Size(at)) }
     }
   }
@@ -35,7 +40,11 @@ fn Pencil.shows(self, word: Word, crib: Crib, at: Size) -> Bool {
   claim never panics
   claim terminates
 
-  @written.any(entry => entry.word == word and entry.crib_at(@events, at) == some(crib))
+  is_among(@written, word, crib, at, @events) or is_among(@filled, word, crib, at, @events)
+}
+
+fn is_among(entries: [Entry], word: Word, crib: Crib, at: Size, events: [Event]) -> Bool {
+  entries.any(entry => entry.word == word and entry.crib_at(events, at) == some(crib))
 }
 
 pub fn Pencil.name_in(self, crib: Crib, at: Size) -> Baby? {
@@ -64,7 +73,7 @@ pub proof fn nothing_shows_twice(pencil: Pencil, one: Crib, other: Crib, at: Siz
 }
 
 // Writes the entry in place of any of its kind, or rubs it out if it already shows there. If it's
-// refused, this returns what's in the way.
+// refused, this returns what's in the way. A name may bring the third name with it.
 pub fn Pencil.write(edit self, entry: Entry) -> Entry? {
   require entry.at < @events.size
 
@@ -81,21 +90,45 @@ pub fn Pencil.write(edit self, entry: Entry) -> Entry? {
 
   // It's refused only for contradicting an entry that it wouldn't replace, which the refusal names.
   claim if result is some(clash) {
-    any other in @written {
+    any other in @written + @filled {
       not replaces(entry, other, @events) and is_clash(clash, entry, other, @events)
     }
   }
 
-  kept = @written.filter(earlier => not replaces(entry, earlier, @events))
-  if @shows(entry.word, entry.crib, entry.at) {
-    @written = kept
-    return none
+  var written = @written.filter(earlier => not replaces(entry, earlier, @events))
+  filled = @filled.filter(earlier => not replaces(entry, earlier, @events))
+  is_new = not @shows(entry.word, entry.crib, entry.at)
+  if is_new {
+    nearest = clashes(entry, written + filled, @events)
+      .min_by(clash => ((clash.at - entry.at).abs(), clash.at, Int(clash.crib)))
+    if nearest is not none { return nearest }
+    written.push(entry)
   }
 
-  nearest = clashes(entry, kept, @events)
-    .min_by(clash => ((clash.at - entry.at).abs(), clash.at, Int(clash.crib)))
-  if nearest is none { @written = kept + [entry] }
-  nearest
+  @filled = filled
+  @written = written
+  if is_new and entry.word is :name(_) { @fill_in(entry.at) }
+  none
+}
+
+// The third name may go further than the other two, and meet its baby in another crib. Then it's
+// left out.
+fn Pencil.fill_in(edit self, at: Size) {
+  entries = @written + @filled
+  third = third_name(entries, at, @events) else return
+  if clashes(third, entries, @events).is_empty() { @filled.push(third) }
+}
+
+// If the entries name all but one baby at this note, returns that baby in the crib that's left.
+fn third_name(entries: [Entry], at: Size, events: [Event]) -> Entry? {
+  babies = Baby.all.filter(
+    baby => not Crib.all.any(crib => is_among(entries, :name(baby), crib, at, events))
+  )
+  cribs = Crib.all.filter(
+    crib => not Baby.all.any(baby => is_among(entries, :name(baby), crib, at, events))
+  )
+  ([baby], [crib]) = (babies, cribs) else return none
+  Entry { word: :name(baby), crib, at }
 }
 
 fn replaces(entry: Entry, earlier: Entry, events: [Event]) -> Bool {

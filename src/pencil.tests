@@ -11,16 +11,18 @@ fn pencil_with(events: [Event], written: [Entry]) -> Pencil {
   pencil
 }
 
-test "nothing is filled in by elimination, or after a change" {
+test "the third name is filled in, but no color is, by elimination or after a change" {
   pencil = pencil_with(
     [:small_talk, :changed(:in_crib(:window), :blue)],
     [
       entry(:name(:ada), :window, 0),
       entry(:name(:bo), :middle, 0),
       entry(:color(:red), :window, 0),
+      entry(:color(:green), :middle, 0),
     ],
   )
-  expect pencil.name_in(:window, 1) == :ada and pencil.name_in(:door, each(0, 1)) is none
+  expect pencil.name_in(:window, 1) == :ada and pencil.name_in(:door, each(0, 1)) == :cleo
+  expect pencil.color_in(:door, each(0, 1)) is none
   expect pencil.color_in(:window, 0) == :red and pencil.color_in(:window, 1) is none
 }
 
@@ -129,6 +131,24 @@ fn Paper.write(edit self, written: Entry) -> Entry? {
   none
 }
 
+// After a name goes in, the player looks along that note, and tries the last baby in the last crib.
+fn Paper.press(edit self, written: Entry) -> Entry? {
+  if @write(written) is some(clash) { return clash }
+  names = @copies
+    .flat_map(places => places)
+    .filter(each => each.at == written.at and not is_color(each.word))
+  if names.size != 2 or not names.has(written) { return none }
+  for baby in Baby.all {
+    for crib in Crib.all {
+      if names.all(each => each.word != :name(baby) and each.crib != crib) {
+        _ = @write(entry(:name(baby), crib, written.at))
+      }
+    }
+  }
+
+  none
+}
+
 fn all_shown(pencil: Pencil) -> Set<Entry> {
   var shown = Set<Entry>()
   for at in 0..pencil.events.size {
@@ -156,7 +176,7 @@ test "any writing shows and refuses just what the slow model does" (
   var rng = random.new(seed)
   for _ in 0..80 {
     written = entry(all_words[rng.below(8)], Crib.all[rng.below(3)], rng.below(night.notes.size))
-    expect pencil.write(written) == paper.write(written)
+    expect pencil.write(written) == paper.press(written)
     expect all_shown(pencil) == Set.of(paper.copies.flat_map(places => places))
   }
 }

@@ -131,7 +131,7 @@ test "the arrows and Tab move the highlight, and go around at the ends" {
     ("\t\t\t", "Ada in ?"),
     (left + right, "Ada in ?"),
   )
-  frame = play(night, ["w1\t2\t3\t", keys], (each(50, 80), 24))
+  frame = play(night, ["w1\t2\t\t", keys], (each(50, 80), 24))
   expect ui.highlighted_text(frame).lines()[0] == expected
 }
 
@@ -212,6 +212,109 @@ test "a refusal covers a hint's words for one key, and moves nothing else" {
   expect words_of(hinted).contains("When you see why") and words_of(refused).contains("You have")
   expect refused.text().cut_text(" You have").0 == hinted.text().cut_text(" Note").0
   expect play(night, [before, "3 "], size).runs() == hinted.runs()
+}
+
+// Cleo by the window and Ada in the middle, at note 9. That leaves Bo, who crosses both muddles.
+const two_names = "w{note(9)}3{right}1"
+const cleo_at_9: Stretch = (:window, 7, 13, "Cleo in ?")
+const ada_at_9: Stretch = (:middle, 7, 13, "Ada in ?")
+
+fn long_thread(name: Str) -> List<Stretch> {
+  text = "{name} in ?"
+  [
+    (:middle, 1, 3, text),
+    (:door, 4, 14, text),
+    (:middle, 15, 20, text),
+    (:door, 21, 22, text),
+    (:window, 23, 24, text),
+  ]
+}
+
+const cleo_at_18: List<Stretch> = [(:window, 14, 20, "Cleo in ?"), (:middle, 21, 24, "Cleo in ?")]
+
+const ada_at_18: List<Stretch> = [
+  (:middle, 14, 14, "Ada in ?"),
+  (:door, 15, 20, "Ada in ?"),
+  (:window, 21, 22, "Ada in ?"),
+  (:door, 23, 24, "Ada in ?"),
+]
+
+test "the third name is filled in, and may go further than the other two" {
+  expect_whole_night([two_names], long_thread("Bo") + [cleo_at_9, ada_at_9])
+  expect ui.highlighted_text(frame_after([two_names])).lines()[0] == "Ada in ?"
+}
+
+test "a third name looks just as if the player had written it" {
+  rewritten = "{right}22{left}"
+  size = each((80, 24), (50, 16))
+  expect play(night, [two_names], size).runs() == play(night, [two_names, rewritten], size).runs()
+}
+
+test "a third name counts as one of the two at another note, and marks nothing" {
+  keys = "{two_names}{note(18)}{left}3"
+  expect_whole_night([keys], long_thread("Bo") + [cleo_at_9, ada_at_9] + cleo_at_18 + ada_at_18)
+  expect frame_after([keys, "w"]).runs() == frame_after([note(18)]).runs()
+}
+
+test "a third name's own digit rubs it out everywhere, and a color doesn't bring it back" {
+  rubbed_out = "{two_names}{note(24)}{left}2"
+  expect_whole_night([rubbed_out], [cleo_at_9, ada_at_9])
+  expect pencilled_on(frame_after([rubbed_out, note(9), left, "8"]))
+    == ["Cleo in ?", "Ada in ?", "? in purple"]
+}
+
+test "a third name can be in the way, even of replacing a name that it came from" {
+  refused = "{two_names}{note(18)}{left}2"
+  expect refusal_after([refused]) == "You have Bo in the middle crib at note 18"
+  expect pencilled_on(frame_after([refused])) == [blank, "Bo in ?", blank]
+  expect refusal_after([two_names, "2"]) == "You have Bo in the door crib at note 9"
+}
+
+const two_apart = "w{note(9)}3{note(24)}2{note(9)}"
+
+test "a name in place of another brings the third, but moving or a refused entry doesn't" {
+  expect pencilled_on(frame_after([two_apart, each("", "2", "{right}3")]))
+    == ["Cleo in ?", blank, "Bo in ?"]
+  expect_whole_night(
+    [two_apart, "1"],
+    long_thread("Bo") + [(:window, 7, 13, "Ada in ?"), (:middle, 7, 13, "Cleo in ?")],
+  )
+}
+
+test "two wrong names bring a third, in silence" {
+  wrong = "w{note(9)}1{right}2"
+  expect_whole_night(
+    [wrong],
+    long_thread("Cleo") + [(:window, 7, 13, "Ada in ?"), (:middle, 7, 13, "Bo in ?")],
+  )
+  expect screen_after([wrong]).lines()[6..] == screen_after(["w", note(9)]).lines()[6..]
+}
+
+test "if the list is empty, the third name is the morning's" {
+  morning = "wssssh28{right}35"
+  expect screen_after([morning]).contains("Nobody wrote about that.")
+  expect pencilled_on(frame_after([morning])) == ["Bo in purple", "Cleo in yellow", "Ada in ?"]
+  expect pencilled_on(frame_after([morning, escape, note(14)]))
+    == ["Cleo in ?", "Ada in ?", "Bo in purple"]
+}
+
+test "one third name doesn't bring another" {
+  expect_whole_night(
+    ["w{note(18)}3{note(9)}3{right}1"],
+    long_thread("Bo") + [cleo_at_9, ada_at_9] + cleo_at_18,
+  )
+}
+
+test "a third name that would be in two cribs at another note is left out, in silence" {
+  keys = "w2{note(9)}3{right}1"
+  expect_whole_night([keys], [(:window, 1, 6, "Bo in ?"), cleo_at_9, ada_at_9])
+  expect refusal_after([keys]) is none
+}
+
+test "filling in a name leaves the marks and the hint alone" {
+  before = "x{right} i{escape}{note(9)}"
+  expect pencilled_on(frame_after([before, two_names]))[2] == "Bo in ?"
+  expect frame_after([before, two_names, "w"]).runs() == frame_after([before]).runs()
 }
 
 // Returns each row of the notes' panel, with its place on the screen.

@@ -7,7 +7,9 @@ import ./samples {
   bedtime, game_with_moves, history_from, history_of, notes_of, nursery_of, short_night,
   short_puzzle,
 }
-import ./screens { down, end, escape, keys_to_choose, left, notes_on, play, render, right, up }
+import ./screens {
+  down, end, escape, keys_to_choose, left, notes_on, pencilled_on, play, render, right, up,
+}
 
 const right_answers = keys_to_choose([:bo, :cleo, :ada, :bo])
 
@@ -344,6 +346,15 @@ test "the pencil treats a right entry just as it does a wrong one" {
   pairs = side_by_side(first, second, moves, (80, 24))
   expect pairs.any(pair => pair.0.text().contains("You have"))
   for (one, other) in pairs { expect without_names(one) == without_names(other) }
+}
+
+test "the third name is filled in alike for right names and wrong ones" {
+  (first, second) = games_with_other_answers()
+  (one, other) = each(("1", "2"), ("1", "3"), ("2", "1"), ("2", "3"), ("3", "1"), ("3", "2"))
+  moves = ["w" + each("", end), copy one, copy right, copy other]
+  pairs = side_by_side(first, second, moves, (80, 24))
+  expect pencilled_on(pairs[moves.size].0).all(reading => not reading.starts_with("?"))
+  for pair in pairs { expect without_names(pair.0) == without_names(pair.1) }
 }
 
 test "a wrong answer costs nothing, and doesn't say which part is wrong" {

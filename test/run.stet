@@ -133,8 +133,9 @@ fn keys_to_pencil(crib: Size, word: Str) -> Text {
   "\t".repeat(crib) + "{digit + 1}" + "\t".repeat(3 - crib)
 }
 
-// Pencils in the morning's names, and steps back through the night, adding each sleeper that a note
-// puts in a crib. Returns what the pencil showed at each note, with "?" for what it didn't know.
+// Pencils in two of the morning's names, which brings the third. Then steps back through the night,
+// adding each sleeper that a note puts in a crib. Returns what the pencil showed at each note, with
+// "?" for what it didn't know.
 fn use_pencil(
   terminal: net.Conn,
   edit screen: tui.Pane,
@@ -142,7 +143,7 @@ fn use_pencil(
   truth: [Text],
 ) -> List<World> {
   var pages = List<World>(), keys = "w\x1b[F"
-  for crib in 0..3 { keys += keys_to_pencil(crib, truth[crib]) }
+  for crib in 0..2 { keys += keys_to_pencil(crib, truth[crib]) }
   for at, words in reverse notes {
     terminal.add((keys + if pages.is_empty() { "\r" } else { "\x1b[A" }).bytes)
     row = wait_for(terminal, edit screen, "Note {at + 1} of").lines()[4].replace("│", " ")
