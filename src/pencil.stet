@@ -105,7 +105,7 @@ pub fn Pencil.write(edit self, entry: Entry) -> Entry? {
     written.push(entry)
   }
 
-  @filled = filled
+  @filled = if entry.word is :name(_) { still_following(filled, written, @events) } else { filled }
   @written = written
   if is_new and entry.word is :name(_) { @fill_in(entry.at) }
   none
@@ -117,6 +117,28 @@ fn Pencil.fill_in(edit self, at: Size) {
   entries = @written + @filled
   third = third_name(entries, at, @events) else return
   if clashes(third, entries, @events).is_empty() { @filled.push(third) }
+}
+
+// Returns the third names that can still be reached, one at a time, from what the player wrote. Any
+// other might be all that's left of a mistake that has been rubbed out.
+fn still_following(thirds: [Entry], written: [Entry], events: [Event]) -> List<Entry> {
+  var kept = List<Entry>(), known = copy written
+  loop {
+    third = thirds.first_where(each => not kept.has(each) and follows(each, known, events))
+      else return kept
+    kept.push(third)
+    known.push(third)
+  }
+}
+
+// Whether it's the entries' third name at any note that it reaches.
+fn follows(third: Entry, entries: [Entry], events: [Event]) -> Bool {
+  for at in 0..events.size {
+    crib = third.crib_at(events, at) else continue
+    if third_name(entries, at, events) == some(Entry { word: third.word, crib, at }) { return true }
+  }
+
+  false
 }
 
 // If the entries name all but one baby at this note, returns that baby in the crib that's left.

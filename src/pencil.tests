@@ -58,7 +58,12 @@ test "of two clashes at one note, a refusal gives the one nearer the window" {
 
 // A slow model, which reads the notes as English and copies each entry out as a player would on
 // paper. A copy is every place where one entry shows.
-type Paper { notes: List<Note>, copies: List<List<Entry>> = [] }
+type Paper {
+  notes: List<Note>,
+  copies: List<List<Entry>> = [],
+  // The copies that the game made.
+  thirds: List<List<Entry>> = [],
+}
 
 // Takes a word's crib just before the note, and returns its crib just after.
 fn carried_over(note: Note, word: Word, crib: Crib) -> Crib? {
@@ -131,9 +136,25 @@ fn Paper.write(edit self, written: Entry) -> Entry? {
   none
 }
 
+// Rubs out all the third names, and copies back each that has two other names beside it somewhere.
+fn Paper.redo_thirds(edit self) {
+  var waiting = @thirds.filter(places => @copies.has(places))
+  @copies.retain(places => not waiting.has(places))
+  @thirds = []
+  for _ in 0..waiting.size {
+    names = @copies.flat_map(places => places).filter(each => not is_color(each.word))
+    back =
+      waiting.filter(places => places.any(place => names.count(each => each.at == place.at) == 2))
+    waiting.retain(places => not back.has(places))
+    @copies += back
+    @thirds += back
+  }
+}
+
 // After a name goes in, the player looks along that note, and tries the last baby in the last crib.
 fn Paper.press(edit self, written: Entry) -> Entry? {
   if @write(written) is some(clash) { return clash }
+  @redo_thirds()
   names = @copies
     .flat_map(places => places)
     .filter(each => each.at == written.at and not is_color(each.word))
@@ -141,7 +162,8 @@ fn Paper.press(edit self, written: Entry) -> Entry? {
   for baby in Baby.all {
     for crib in Crib.all {
       if names.all(each => each.word != :name(baby) and each.crib != crib) {
-        _ = @write(entry(:name(baby), crib, written.at))
+        third = entry(:name(baby), crib, written.at)
+        if @write(third) is none { @thirds.push(@copied_out(third)) }
       }
     }
   }
@@ -179,4 +201,30 @@ test "any writing shows and refuses just what the slow model does" (
     expect pencil.write(written) == paper.press(written)
     expect all_shown(pencil) == Set.of(paper.copies.flat_map(places => places))
   }
+}
+
+// Three quarters of these are names, and a third of the time one that shows is rubbed out.
+test "third names come and go as in the slow model, and none outlasts the player's own" (
+  level: Level,
+  number: Size,
+  seed: Size,
+) {
+  set_time_limit(120s)
+  night = dealer.deal(level, number)
+  var pencil = Pencil(events_of(night.notes)), paper = Paper { notes: night.notes }
+  var rng = random.new(seed)
+  for _ in 0..80 {
+    showing = all_shown(pencil).keys()
+    written = if rng.below(3) == 0 and not showing.is_empty() {
+      showing[rng.below(showing.size)]
+    } else {
+      entry(all_words[rng.below(4)], Crib.all[rng.below(3)], rng.below(night.notes.size))
+    }
+
+    expect pencil.write(written) == paper.press(written)
+    expect all_shown(pencil) == Set.of(paper.copies.flat_map(places => places))
+  }
+
+  for each in copy pencil.written { expect pencil.write(each) is none }
+  expect all_shown(pencil).is_empty()
 }

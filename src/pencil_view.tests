@@ -311,6 +311,32 @@ test "a third name that would be in two cribs at another note is left out, in si
   expect refusal_after([keys]) is none
 }
 
+// In the last two, the names were wrong, and so was Cleo by the door.
+test "a third name goes when a name that it came from is rubbed out" {
+  expect_whole_night([two_names, "1"], [cleo_at_9])
+  expect_whole_night([two_names, left, "3"], [ada_at_9])
+  expect_whole_night(["w{note(9)}1{right}2", "2{left}1"], [])
+  expect_whole_night(["w{note(9)}1{right}2", "2{left}3"], [cleo_at_9])
+}
+
+test "a third name takes with it any that came from it, and two don't keep each other" {
+  keys = "{two_names}{note(18)}{left}3"
+  expect_whole_night([keys, right, "2"], [cleo_at_9, ada_at_9] + cleo_at_18)
+  expect_whole_night([keys, note(9), "3"], [ada_at_9] + cleo_at_18)
+}
+
+test "a third name stays if two names at another note still leave it" {
+  keys = "w{note(18)}3{note(9)}3{right}1{note(18)}{right}1"
+  expect_whole_night(
+    [keys, note(9), right, "3"],
+    long_thread("Bo") + [ada_at_9] + cleo_at_18 + ada_at_18,
+  )
+}
+
+test "a third name that the player rubs out and writes again is the player's own" {
+  expect_whole_night([two_names, right, "22", left, "1"], long_thread("Bo") + [cleo_at_9])
+}
+
 test "filling in a name leaves the marks and the hint alone" {
   before = "x{right} i{escape}{note(9)}"
   expect pencilled_on(frame_after([before, two_names]))[2] == "Bo in ?"
