@@ -39,6 +39,10 @@ const pencil_rules = """
 const pencil_keys: List<(Text, Text)> = [
   ("← → Tab", "Move to another crib."),
   ("1 2 3", "Pencil in Ada, Bo or Cleo, in place of any other name."),
+  (
+    "",
+    "Write a second name, and the third is filled in, unless it would be refused. It goes if you rub out a name that it needs.",
+  ),
   ("4 to 8", "Pencil in red, yellow, green, blue or purple, in place of any other color."),
   ("", "Where an entry shows, its own digit rubs it out, everywhere."),
   ("w", "Put the pencil away. All that you wrote is kept."),

@@ -61,6 +61,10 @@ test "the help mentions w, and explains the pencil only while it's out" {
   expect screen_after(["w?"]).contains("The pencil · Esc goes back")
 }
 
+test "the pencil's help says that the third name is filled in" {
+  expect screen_after(["w?"]).contains("the third is filled in")
+}
+
 test "the pencil's help leaves the pencil out, and what it wrote as it was" {
   expect screen_after(["w1?", "12w{right}a", each(escape, "?", "\r")]) == screen_after(["w1"])
 }
