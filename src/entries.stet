@@ -24,10 +24,10 @@ pub fn Entry.crib_at(self, events: [Event], at: Size) -> Crib? {
   claim terminates
   claim if at == @at { result == some(@crib) }
 
-  // **A true entry is true wherever it reaches,** however the night really went.
+  // **A true entry is true wherever it reaches,** and a false one false, however the night went.
   claim every history: List<Nursery> {
-    if result is some(found) and fits(events, history) and is_true(@word, @crib, history[@at + 1]) {
-      is_true(@word, found, history[at + 1])
+    if result is some(found) and fits(events, history) {
+      is_true(@word, found, history[at + 1]) == is_true(@word, @crib, history[@at + 1])
     }
   }
 
@@ -36,8 +36,8 @@ pub fn Entry.crib_at(self, events: [Event], at: Size) -> Crib? {
     decreases (reached - at).abs()
     invariant reached < events.size and if at == @at { reached == at and crib == @crib }
     invariant every history: List<Nursery> {
-      if fits(events, history) and is_true(@word, @crib, history[@at + 1]) {
-        is_true(@word, crib, history[reached + 1])
+      if fits(events, history) {
+        is_true(@word, crib, history[reached + 1]) == is_true(@word, @crib, history[@at + 1])
       }
     }
 

@@ -18,6 +18,21 @@ pub type Pencil {
       every at in 0..@events.size { not contradict(one, other, @events, Size(at)) }
     }
   }
+  claim every third in @filled { third.word is :name(_) }
+  // **A third name is only false if a name that the player wrote, and hasn't rubbed out, is.**
+  claim every history: List<Nursery> {
+    if fits(@events, history) and are_names_true(@written, history) {
+      are_names_true(@filled, history)
+    }
+  }
+
+spec fn are_names_true(entries: [Entry], history: [Nursery]) -> Bool {
+  every entry in entries {
+    if entry.word is :name(_) {
+      entry.at + 1 < history.size and is_true(entry.word, entry.crib, history[entry.at + 1])
+    }
+  }
+}
 
 // Whether, at this note, the two would put one word in two cribs, or two of a kind in one crib.
 spec fn contradict(one: Entry, other: Entry, events: [Event], at: Size) -> Bool {
@@ -44,6 +59,10 @@ fn Pencil.shows(self, word: Word, crib: Crib, at: Size) -> Bool {
 }
 
 fn is_among(entries: [Entry], word: Word, crib: Crib, at: Size, events: [Event]) -> Bool {
+  require at < events.size and entries.all(each => each.at < events.size)
+  claim never panics
+  claim terminates
+
   entries.any(entry => entry.word == word and entry.crib_at(events, at) == some(crib))
 }
 
@@ -77,9 +96,17 @@ pub proof fn nothing_shows_twice(pencil: Pencil, one: Crib, other: Crib, at: Siz
 pub fn Pencil.write(edit self, entry: Entry) -> Entry? {
   require entry.at < @events.size
 
-  // Nothing is ever written but what the player wrote.
+  // Nothing counts as written but what the player wrote.
   claim @events == old @events
   claim every each in @written { each == entry or (old @written).has(each) }
+
+  // Only writing a name fills one in, and only at that note.
+  claim every third in @filled {
+    (old @filled).has(third)
+      or (entry.word is :name(_)
+        and @shows(entry.word, entry.crib, entry.at)
+        and third.at == entry.at)
+  }
 
   // A refusal changes nothing. Otherwise the word comes, or goes if it was there.
   claim if result is not none {
@@ -114,6 +141,8 @@ pub fn Pencil.write(edit self, entry: Entry) -> Entry? {
 // The third name may go further than the other two, and meet its baby in another crib. Then it's
 // left out.
 fn Pencil.fill_in(edit self, at: Size) {
+  require at < @events.size
+
   entries = @written + @filled
   third = third_name(entries, at, @events) else return
   if clashes(third, entries, @events).is_empty() { @filled.push(third) }
@@ -122,8 +151,24 @@ fn Pencil.fill_in(edit self, at: Size) {
 // Returns the third names that can still be reached, one at a time, from what the player wrote. Any
 // other might be all that's left of a mistake that has been rubbed out.
 fn still_following(thirds: [Entry], written: [Entry], events: [Event]) -> List<Entry> {
+  require thirds.all(each => each.at < events.size) and written.all(each => each.at < events.size)
+  claim every third in result { thirds.has(third) }
+  claim every history: List<Nursery> {
+    if fits(events, history) and are_names_true(written, history) {
+      are_names_true(result, history)
+    }
+  }
+
   var kept = List<Entry>(), known = copy written
   loop {
+    invariant every each in kept { thirds.has(each) }
+    invariant known == written + kept
+    invariant every history: List<Nursery> {
+      if fits(events, history) and are_names_true(written, history) {
+        are_names_true(kept, history)
+      }
+    }
+
     third = thirds.first_where(each => not kept.has(each) and follows(each, known, events))
       else return kept
     kept.push(third)
@@ -133,6 +178,13 @@ fn still_following(thirds: [Entry], written: [Entry], events: [Event]) -> List<E
 
 // Whether it's the entries' third name at any note that it reaches.
 fn follows(third: Entry, entries: [Entry], events: [Event]) -> Bool {
+  require third.at < events.size and entries.all(each => each.at < events.size)
+  claim every history: List<Nursery> {
+    if result and fits(events, history) and are_names_true(entries, history) {
+      is_true(third.word, third.crib, history[third.at + 1])
+    }
+  }
+
   for at in 0..events.size {
     crib = third.crib_at(events, at) else continue
     if third_name(entries, at, events) == some(Entry { word: third.word, crib, at }) { return true }
@@ -143,6 +195,14 @@ fn follows(third: Entry, entries: [Entry], events: [Event]) -> Bool {
 
 // If the entries name all but one baby at this note, returns that baby in the crib that's left.
 fn third_name(entries: [Entry], at: Size, events: [Event]) -> Entry? {
+  require at < events.size and entries.all(each => each.at < events.size)
+  claim if result is some(third) { third.word is :name(_) and third.at == at }
+  claim every history: List<Nursery> {
+    if result is some(third) and fits(events, history) and are_names_true(entries, history) {
+      is_true(third.word, third.crib, history[at + 1])
+    }
+  }
+
   babies = Baby.all.filter(
     baby => not Crib.all.any(crib => is_among(entries, :name(baby), crib, at, events))
   )
