@@ -108,6 +108,13 @@ pub fn Pencil.write(edit self, entry: Entry) -> Entry? {
         and third.at == entry.at)
   }
 
+  // **Writing a name leaves no third name to type** at that note, unless it would be refused.
+  claim if result is none and entry.word is :name(_) and @shows(entry.word, entry.crib, entry.at) {
+    every baby: Baby, crib: Crib {
+      if @leaves_only(baby, crib, entry.at) { @is_in_the_way_of(baby, crib, entry.at) }
+    }
+  }
+
   // A refusal changes nothing. Otherwise the word comes, or goes if it was there.
   claim if result is not none {
     identical(self, old self)
@@ -138,14 +145,55 @@ pub fn Pencil.write(edit self, entry: Entry) -> Entry? {
   none
 }
 
+// Whether, at this note, just this baby has no crib, and just this crib has no name.
+spec fn Pencil.leaves_only(self, baby: Baby, crib: Crib, at: Size) -> Bool {
+  at < @events.size
+    and (every each in Baby.all {
+      (each == baby) == every place in Crib.all { not @shows(:name(each), place, at) }
+    })
+    and every place in Crib.all {
+      (place == crib) == every each in Baby.all { not @shows(:name(each), place, at) }
+    }
+}
+
+spec fn Pencil.is_in_the_way_of(self, baby: Baby, crib: Crib, at: Size) -> Bool {
+  at < @events.size and any other in @written + @filled {
+    any met in 0..@events.size {
+      contradict(Entry { word: :name(baby), crib, at }, other, @events, Size(met))
+    }
+  }
+}
+
 // The third name may go further than the other two, and meet its baby in another crib. Then it's
 // left out.
 fn Pencil.fill_in(edit self, at: Size) {
   require at < @events.size
+  claim every baby: Baby, crib: Crib {
+    if @leaves_only(baby, crib, at) { @is_in_the_way_of(baby, crib, at) }
+  }
 
   entries = @written + @filled
   third = third_name(entries, at, @events) else return
-  if clashes(third, entries, @events).is_empty() { @filled.push(third) }
+  prove every baby: Baby, crib: Crib {
+    if @leaves_only(baby, crib, at) { third == Entry { word: :name(baby), crib, at } }
+  }
+
+  if clashes(third, entries, @events).first() is some(clash) {
+    prove any other in entries { is_clash(clash, third, other, @events) }
+    prove third.word is :name(baby) and @is_in_the_way_of(baby, third.crib, at)
+    return
+  }
+
+  @filled.push(third)
+  prove is_among(@filled, third.word, third.crib, at, @events)
+  prove @shows(third.word, third.crib, at)
+  prove every word: Word, crib: Crib {
+    if (old self).shows(word, crib, at) { @shows(word, crib, at) }
+  }
+
+  prove every baby in Baby.all {
+    any crib in Crib.all { @shows(:name(baby), crib, at) }
+  }
 }
 
 // Returns the third names that can still be reached, one at a time, from what the player wrote. Any
