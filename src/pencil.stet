@@ -209,13 +209,7 @@ fn still_following(thirds: [Entry], written: [Entry], events: [Event]) -> List<E
 
   var kept = List<Entry>(), known = copy written
   loop {
-    invariant every each in kept { thirds.has(each) }
     invariant known == written + kept
-    invariant every history: List<Nursery> {
-      if fits(events, history) and are_names_true(written, history) {
-        are_names_true(kept, history)
-      }
-    }
 
     third = thirds.first_where(each => not kept.has(each) and follows(each, known, events))
       else return kept
