@@ -45,7 +45,11 @@ The sheet is for the morning, and the pencil is for the middle of the night. Whi
 
 Browsing works as usual, and Space and x do nothing.
 
-The game does the copying, and you do the reasoning. An entry follows its baby forward and backward through every move that the parent is sure of. It stops where they aren't sure who went back in its crib. A color also stops at a change of clothes that names its crib or that color. Nothing else is filled in.
+The game does the copying, and you do the reasoning. An entry follows its baby forward and backward through every move that the parent is sure of. It stops where they aren't sure who went back in its crib. A color also stops at a change of clothes that names its crib or that color.
+
+When you write a name, and just one crib then has no name at that note, the game fills in the third. It's like any other name: it follows its baby, perhaps further than the other two, it counts as one of the two at another note, it can be in the way, and its own digit rubs it out. Only writing a name brings one, and only at the note that you're on. Colors are never filled in.
+
+A third name is left out if it would put its baby in two cribs at another note. And it goes when you rub out a name that it came from, unless two names at another note still leave it, so a mistake that you've rubbed out leaves nothing behind.
 
 An entry is refused if it would put a name or a color in two cribs, or two colors in one, and the status then says what's in the way. Any other is accepted, even if the notes rule it out.
 
@@ -62,10 +66,11 @@ An entry is refused if it would put a name or a color in two cribs, or two color
 - The list has exactly the notes that match the filter, or the hint's notes, in order. `is_wanted` in src/filter.stet says what matches.
 - Narrowing to one crib never hides a note that puts a different baby there. Narrowing to one sleeper never hides a note that puts it on a different baby, but may hide one that takes it off.
 - Opening a note opens the selected one, and it steps through the whole night, whatever the filter hides. Drawing its neighbors is only tested.
-- If all that you've pencilled is true, so is all that the pencil shows, at every note, however the night really went. It holds no entry that you didn't write. That an entry goes as far as it should, and no further, is only tested.
+- If all that you've pencilled is true, so is all that the pencil shows, at every note, however the night really went. That covers the third names, even after you've rubbed out or replaced a wrong name. That an entry goes as far as it should, and no further, is only tested.
+- The pencil holds no entry that you didn't write, except third names. Only writing a name adds one, and only at that note. Writing a name never leaves just one baby and one crib to pair up there, unless that entry would clash with another. That a third name stays as long as it should is only tested.
 - The pencil never shows one baby or one sleeper in two cribs at once, whatever you write.
-- An entry is only refused for clashing with another that you wrote, and then the pencil is unchanged. That the refusal gives the nearest clash, and which entry is replaced, are only tested.
-- Writing changes nothing in the game but the pencil and its refusal, so never a mark, a hint or the verdict. Taking the pencil out or putting it away keeps all of those, every entry and both cursors.
+- An entry is only refused for clashing with another that you wrote or a third name, and then the pencil is unchanged. That the refusal gives the nearest clash, and which entry is replaced, are only tested.
+- Writing, with any third name that it brings, changes nothing in the game but the pencil and its refusal, so never a mark, a hint or the verdict. Taking the pencil out or putting it away keeps all of those, every entry and both cursors.
 
 The compiler also keeps the screen's code from asking for an answer outright. It could still work one out from the notes.
 
@@ -80,11 +85,11 @@ Those are about what a note means, which `allows` in src/events.stet defines.
 - That a night comes out by following threads, and never without the sleepers, and that a hint doesn't mislead when it's read by itself.
 - That a note's English says what it means, and that the filters go by those words and by the clock.
 - That the keys do what they should, even when two arrive together, and that the screen, narrow or wide, shows the game's list, marks, pencil, hint and replay, and the whole of an open note's neighbors.
-- That the pencil shows and refuses just what a slow model does, which reads the notes as English.
+- That the pencil shows, fills in and refuses just what a slow model does, which reads the notes as English.
 - That from 50 by 16 up the marks or the pencil, the hint or a refusal, and the selected note are whole, that a smaller window says so, and that resizing changes nothing in the game.
-- That an unsolved night's screen gives nothing away, and the pencil doesn't say whether you're right. The same keys are pressed on two nights with different histories, and on two with different answers.
+- That an unsolved night's screen gives nothing away, and neither the pencil nor a third name says whether you're right. The same keys are pressed on two nights with different histories, and on two with different answers.
 
-test/run.stet plays 123 nights of the built game from the screen alone, with a solver of its own that reads the English, and checks each note, and what the pencil showed of true entries, against the replay.
+test/run.stet plays 123 nights of the built game from the screen alone, with a solver of its own that reads the English, and checks each note, and what the pencil showed of true entries and their third name, against the replay.
 
 ## The code
 
