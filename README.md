@@ -55,24 +55,36 @@ An entry is refused if it would put a name or a color in two cribs, or two color
 
 ## How sure it is
 
-**Proved,** of the game's state. No proof reaches the screen, the keys or the English:
+**Proved,** of the game's state. No proof reaches the screen, the keys or the English.
+
+The night and the sheet:
 - Each baby is in exactly one crib at every moment.
-- An answer sheet is judged right exactly when all four answers are the true ones. Handing in a wrong one gives the verdict and puts the pencil away, and changes nothing else.
+- A sheet is judged right exactly when all four answers are the true ones. Handing in a wrong one gives the verdict and puts the pencil away, and changes nothing else.
 - Each question always has a name left, and marking one question leaves the others alone.
 - Choosing a name, moving the choice or taking it back never changes the crosses under it.
-- The replay stays locked until the sheet is right and has been judged, and marking a name never judges it. Once it's unlocked, it shows the nursery just after the open or selected note, however the list is narrowed, or the morning if the list is empty.
-- Once a night is dealt, src/puzzle.stet gives out no moment of what really happened without a right sheet. It does give out the answers, and those are the same for any two nights with the same notes.
-- Asking for a hint gives one until the sheet is right. The hint that the game keeps is about a name that isn't crossed out yet, and never about a true answer.
-- The list has exactly the notes that match the filter, or the hint's notes, in order. `is_wanted` in src/filter.stet says what matches.
-- Narrowing to one crib never hides a note that puts a different baby there. Narrowing to one sleeper never hides a note that puts it on a different baby, but may hide one that takes it off.
-- Opening a note opens the selected one, and it steps through the whole night, whatever the filter hides. Drawing its neighbors is only tested.
-- If all that you've pencilled is true, so is all that the pencil shows, at every note, however the night really went. That covers the third names, even after you've rubbed out or replaced a wrong name. That an entry goes as far as it should, and no further, is only tested.
-- The pencil holds no entry that you didn't write, except third names. Only writing a name adds one, and only at that note. Writing a name never leaves just one baby and one crib to pair up there, unless that entry would clash with another. That a third name stays as long as it should is only tested.
-- The pencil never shows one baby or one sleeper in two cribs at once, whatever you write.
-- An entry is only refused for clashing with another that you wrote or a third name, and then the pencil is unchanged. That the refusal gives the nearest clash, and which entry is replaced, are only tested.
-- Writing, with any third name that it brings, changes nothing in the game but the pencil and its refusal, so never a mark, a hint or the verdict. Taking the pencil out or putting it away keeps all of those, every entry and both cursors.
+- The replay stays locked until you've handed in a right sheet, and marking a name never hands it in. The replay then shows the nursery just after the open or selected note, however the list is narrowed, or the morning if the list is empty.
+- Without a right sheet, no code can get more from a dealt night than its notes and the four answers that follow from them. The screen's code can't even ask for an answer, though it could work one out from the notes.
+- Asking for a hint gives one until the sheet is right. It's about a name that's still left on the sheet, and never about a true answer.
 
-The compiler also keeps the screen's code from asking for an answer outright. It could still work one out from the notes.
+The list:
+- It has exactly the notes that match the filter, or the hint's notes, in order. `is_wanted` in src/filter.stet says what matches.
+- Narrowing to one crib never hides a note that puts a different baby there. Narrowing to one sleeper never hides a note that puts it on a different baby, but may hide one that takes it off.
+- Opening a note opens the selected one, and it steps through the whole night, whatever the filter hides.
+
+The pencil:
+- If all that you've pencilled is true, so is all that it shows, at every note. That includes the third names, even after you've rubbed out a wrong name.
+- It never shows one baby or one sleeper in two cribs at once, whatever you write.
+- Writing adds only your entry and, if that's a name, perhaps a third name at the same note.
+- If writing a name leaves just one crib with no name at that note, the third is filled in, unless it would clash with another entry.
+- An entry is only refused for clashing with one of yours or a third name, and then the pencil is unchanged.
+- Writing, and any third name that it brings, never changes a mark, a hint or the verdict.
+- Taking the pencil out or putting it away with w changes nothing else.
+
+The rest of the pencil is only tested:
+- That your entry gets written, and goes as far as it should and no further.
+- That entries and third names stay as long as they should, and that the right one is replaced.
+- That browsing or asking for a hint doesn't add or remove an entry.
+- That a refusal gives the nearest clash.
 
 **Checked each time,** with a solver that's proved to overlook no way that the night could have gone. The game is proved to hold no night or hint that would fail these:
 - Before a night is played, that every note is true, and that the notes allow just one answer to each question.
