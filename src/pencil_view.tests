@@ -270,6 +270,35 @@ test "a third name can be in the way, even of replacing a name that it came from
   expect refusal_after([two_names, "2"]) == "You have Bo in the door crib at note 9"
 }
 
+test "a name can be corrected once its third is filled in" {
+  slipped = "w{note(9)}3{right}2"
+  refused = "{slipped}{left}2"
+  expect refusal_after([refused]) == "You have Bo in the middle crib at note 9"
+  expect_whole_night([refused], long_thread("Ada") + [cleo_at_9, (:middle, 7, 13, "Bo in ?")])
+
+  corrected = "{refused}{right}1"
+  expect refusal_after([corrected]) is none
+  expect_whole_night([corrected], long_thread("Bo") + [cleo_at_9, ada_at_9])
+}
+
+test "correcting a name takes away the third names that came from it, even at other notes" {
+  keys = "{two_names}{note(18)}{left}3{note(9)}{right}2"
+  expect refusal_after([keys]) is none
+  expect_whole_night(
+    [keys],
+    long_thread("Ada") + [cleo_at_9, (:middle, 7, 13, "Bo in ?")] + cleo_at_18,
+  )
+}
+
+test "a correction is refused by a third name that would stay, and then every name stays" {
+  keys = "w{note(18)}3{left}1{note(9)}{right}3"
+  expect refusal_after([keys, "2"]) == "You have Bo in the door crib at note 9"
+  expect_whole_night(
+    [keys, each("", "2")],
+    long_thread("Bo") + [cleo_at_9, ada_at_9] + cleo_at_18 + ada_at_18,
+  )
+}
+
 const two_apart = "w{note(9)}3{note(24)}2{note(9)}"
 
 test "a name in place of another brings the third, but moving or a refused entry doesn't" {
