@@ -129,6 +129,20 @@ pub fn Pencil.write(edit self, entry: Entry) -> Entry? {
     }
   }
 
+  // **A true name is never refused if the player's other names are true,** however wrong the one
+  // that it replaces was.
+  claim every history: List<Nursery> {
+    if entry.word is :name(_)
+        and fits(@events, history)
+        and is_true(entry.word, entry.crib, history[entry.at + 1])
+        and are_names_true(
+          (old @written).filter(each => not replaces(entry, each, @events)),
+          history,
+        ) {
+      result is none
+    }
+  }
+
   var written = @written.filter(earlier => not replaces(entry, earlier, @events))
   filled = @filled.filter(earlier => not replaces(entry, earlier, @events))
   is_new = not @shows(entry.word, entry.crib, entry.at)

@@ -228,3 +228,28 @@ test "third names come and go as in the slow model, and none outlasts the player
   for each in copy pencil.written { expect pencil.write(each) is none }
   expect all_shown(pencil).is_empty()
 }
+
+// The page fills up with names, and then each is replaced by each of the other two.
+test "replacing a name gives just what rubbing it out and then writing the new one does" (
+  level: Level,
+  number: Size,
+  seed: Size,
+) {
+  set_time_limit(120s)
+  night = dealer.deal(level, number)
+  var pencil = Pencil(events_of(night.notes)), rng = random.new(seed)
+  for _ in 0..20 {
+    at = rng.below(night.notes.size)
+    _ = pencil.write(entry(all_words[rng.below(3)], Crib.all[rng.below(3)], at))
+    for crib in Crib.all {
+      earlier = pencil.name_in(crib, at) else continue
+      for baby in Baby.all.filter(each => each != earlier) {
+        var at_once = copy pencil, in_steps = copy pencil
+        expect in_steps.write(entry(:name(earlier), crib, at)) is none
+        refusal = in_steps.write(entry(:name(baby), crib, at))
+        expect at_once.write(entry(:name(baby), crib, at)) == refusal
+        expect at_once == if refusal is none { in_steps } else { pencil }
+      }
+    }
+  }
+}
