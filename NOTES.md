@@ -22,6 +22,7 @@
     game filled in doesn't count as one that I've pencilled.
 11. The pencil never shows one baby or one sleeper in two cribs at once, whatever I write.
 12. Writing, or filling in a name, never changes my marks or a hint, and never tells me whether I'm right.
+13. Replacing a name is never refused because of a third name that would go with the old one.
 
 ## Other rules that a player would notice
 - Every move and change of clothes is written down, though a parent may be unsure which way two
@@ -59,11 +60,13 @@
   and the highlight stays put. Nothing else fills one in: not rubbing out, a color, a refused entry,
   moving through the notes or another third name.
 - A third name looks, travels and is rubbed out like any other, and counts as one of the two at another
-  note. It can be in the way of an entry, even one that would replace a name that it came from.
+  note. It can be in the way of an entry.
 - A third name stays only while, at some note that it reaches, the other two cribs have names that I
   wrote, or third names that stay without its help. So rubbing out one name can take several with it.
 - Wherever an entry shows, its own digit rubs it out everywhere, and another of its kind replaces it
   everywhere.
+- Replacing a name gives just what rubbing it out and then writing the new one gives. If the new one
+  would be refused even then, I get that refusal, and the old name and every third name stay.
 - An entry is refused if, at a note that it would reach, a name or a color would be in two cribs, or a
   crib would have two colors. The entry that it would replace doesn't count, and neither does bedtime,
   before the first note. Any other is accepted in silence, even one that the notes rule out.

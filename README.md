@@ -51,6 +51,8 @@ When you write a name, and just one crib then has no name at that note, the game
 
 A third name is left out if it would put its baby in two cribs at another note. And it goes when you rub out a name that it came from, unless two names at another note still leave it, so a mistake that you've rubbed out leaves nothing behind.
 
+To correct a name, just write the new one over it. That's the same as rubbing the old one out first, so a third name that came from it is never in the way. If the new one is refused even so, nothing changes.
+
 An entry is refused if it would put a name or a color in two cribs, or two colors in one, and the status then says what's in the way. Any other is accepted, even if the notes rule it out.
 
 ## How sure it is
@@ -77,12 +79,14 @@ The pencil:
 - Writing adds only your entry and, if that's a name, perhaps a third name at the same note.
 - If writing a name leaves just one crib with no name at that note, the third is filled in, unless it would clash with another entry.
 - An entry is only refused for clashing with one of yours or a third name, and then the pencil is unchanged.
+- A true name is never refused if the other names that you've written are true, however wrong the one that it replaces was.
 - Writing, and any third name that it brings, never changes a mark, a hint or the verdict.
 - Taking the pencil out or putting it away with w changes nothing else.
 
 The rest of the pencil is only tested:
 - That your entry gets written, and goes as far as it should and no further.
 - That entries and third names stay as long as they should, and that the right one is replaced.
+- That replacing a name, true or not, gives just what rubbing it out and then writing the new one does.
 - That browsing or asking for a hint doesn't add or remove an entry.
 - That a refusal gives the nearest clash.
 

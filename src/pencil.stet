@@ -143,8 +143,11 @@ pub fn Pencil.write(edit self, entry: Entry) -> Entry? {
     }
   }
 
+  // What's there is rubbed out first, so a third name that goes with it is never in the way.
   var written = @written.filter(earlier => not replaces(entry, earlier, @events))
-  filled = @filled.filter(earlier => not replaces(entry, earlier, @events))
+  var filled = @filled.filter(earlier => not replaces(entry, earlier, @events))
+  if entry.word is :name(_) { filled = still_following(filled, written, @events) }
+
   is_new = not @shows(entry.word, entry.crib, entry.at)
   if is_new {
     nearest = clashes(entry, written + filled, @events)
@@ -153,7 +156,7 @@ pub fn Pencil.write(edit self, entry: Entry) -> Entry? {
     written.push(entry)
   }
 
-  @filled = if entry.word is :name(_) { still_following(filled, written, @events) } else { filled }
+  @filled = filled
   @written = written
   if is_new and entry.word is :name(_) { @fill_in(entry.at) }
   none

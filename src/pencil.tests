@@ -151,8 +151,22 @@ fn Paper.redo_thirds(edit self) {
   }
 }
 
-// After a name goes in, the player looks along that note, and tries the last baby in the last crib.
+// To replace a name, the player rubs it out and then writes the new one, on a spare sheet.
 fn Paper.press(edit self, written: Entry) -> Entry? {
+  var spare = copy self
+  for baby in Baby.all {
+    earlier = entry(:name(baby), written.crib, written.at)
+    is_there = @copies.any(places => places.has(earlier))
+    if is_there and earlier != written and not is_color(written.word) { _ = spare.mark(earlier) }
+  }
+
+  if spare.mark(written) is some(clash) { return clash }
+  self = spare
+  none
+}
+
+// After a name goes in, the player looks along that note, and tries the last baby in the last crib.
+fn Paper.mark(edit self, written: Entry) -> Entry? {
   if @write(written) is some(clash) { return clash }
   @redo_thirds()
   names = @copies

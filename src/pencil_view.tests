@@ -263,11 +263,10 @@ test "a third name's own digit rubs it out everywhere, and a color doesn't bring
     == ["Cleo in ?", "Ada in ?", "? in purple"]
 }
 
-test "a third name can be in the way, even of replacing a name that it came from" {
+test "a third name can be in the way" {
   refused = "{two_names}{note(18)}{left}2"
   expect refusal_after([refused]) == "You have Bo in the middle crib at note 18"
   expect pencilled_on(frame_after([refused])) == [blank, "Bo in ?", blank]
-  expect refusal_after([two_names, "2"]) == "You have Bo in the door crib at note 9"
 }
 
 test "a name can be corrected once its third is filled in" {
