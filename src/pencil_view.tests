@@ -84,6 +84,21 @@ test "the pencil writes at the selected note of a narrowed list, or else in the 
   expect_whole_night(["wssssh{right}4", escape], [(:middle, 24, 24, "? in red")])
 }
 
+fn selection_after(groups: [Str]) -> Text { ui.highlighted_text(frame_after(groups)).lines()[1] }
+
+test "Esc stays at the note that I've just pencilled at, but not at one that narrowing chose" {
+  expect selection_after(["s", escape]).starts_with("1 ")
+
+  written = "s{escape}sw1{escape}"
+  expect screen_after([written]).contains("Last night's 24 notes")
+  expect selection_after([written]).starts_with("12 ")
+  expect pencilled_on(frame_after([written])) == ["Ada in ?", blank, blank]
+
+  expect screen_after([written, "ssssh"]).contains("Nobody wrote about that.")
+  expect selection_after([written, "ssssh2", escape]).starts_with("24 ")
+  expect pencilled_on(frame_after([written, "ssssh2", escape])) == ["Bo in ?", blank, blank]
+}
+
 test "a wrong entry is accepted in silence, and leaves the marks and the hint alone" {
   wrong = "w{note(9)}1"
   expect_whole_night([wrong], [(:window, 7, 13, "Ada in ?")])
