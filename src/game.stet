@@ -294,5 +294,14 @@ pub fn Game.write(edit self, word: Word) {
       or entry == Entry { word, crib: @pencil_crib, at: (old self).current_note() }
   }
 
+  // **Widening the list then leaves the player on that note,** with any filter that lets it
+  // through.
+  spec at = (old self).current_note()
+  claim every wider: Filter {
+    if @refusal is none and is_wanted(wider, @puzzle.notes[at]) {
+      Game { ..self, filter: wider, shows_hint: false }.is_selected(at)
+    }
+  }
+
   @refusal = @pencil.write(Entry { word, crib: @pencil_crib, at: @current_note() })
 }

@@ -99,6 +99,30 @@ test "Esc stays at the note that I've just pencilled at, but not at one that nar
   expect pencilled_on(frame_after([written, "ssssh2", escape])) == ["Bo in ?", blank, blank]
 }
 
+const browsing_keys: List<Text> =
+  "c s h p C S H iw".words().map(key => copy key) + ["\r", "\t", down, escape]
+
+// The cribs have entries to begin with, so that a digit may write, replace, rub out or be refused.
+test "however I came to a note, writing there keeps my place, and a refusal doesn't" {
+  set_time_limit(120s)
+  var game = copy night, session = ui.Session.new((80, 24))
+  for keys in ["w{note(9)}35{right}1", each(browsing_keys), each(browsing_keys)] {
+    session.send_keys(keys)
+  }
+
+  _ = render(edit session, edit game)
+
+  // The first Esc may only close a note.
+  (digit, widen) = (each("1", "3", "5"), escape + escape)
+  expected = if play(game, [digit]).text().contains("You have") {
+    play(game, [widen])
+  } else {
+    play(game, [digit, widen, note(game.current_note() + 1)])
+  }
+
+  expect ui.highlighted_text(play(game, [digit, widen])) == ui.highlighted_text(expected)
+}
+
 test "a wrong entry is accepted in silence, and leaves the marks and the hint alone" {
   wrong = "w{note(9)}1"
   expect_whole_night([wrong], [(:window, 7, 13, "Ada in ?")])
