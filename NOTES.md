@@ -23,6 +23,7 @@
 11. The pencil never shows one baby or one sleeper in two cribs at once, whatever I write.
 12. Writing, or filling in a name, never changes my marks or a hint, and never tells me whether I'm right.
 13. Replacing a name is never refused because of a third name that would go with the old one.
+14. Widening the list right after I've written never moves me off that note.
 
 ## Other rules that a player would notice
 - Every move and change of clothes is written down, though a parent may be unsure which way two
@@ -35,6 +36,9 @@
 - No sentence appears twice in a night, and small talk names no crib, color or baby.
 - A crib or sleeper filter matches the notes whose words have that crib or color. Filters combine.
   So a sleeper's filter hides a change out of it that names only the crib and the new color.
+- My place is the note that I last moved to, opened, or wrote or rubbed out at. Narrowing and a refused
+  entry don't change it. While the list hides it, the next listed note is selected, or else the last.
+- Writing while the list is empty makes the night's last note my place.
 - An open note has two neighbors on each side on a roomy screen, and otherwise one. If those don't
   fit, the headings go and the open note is highlighted. If they still don't, PgUp and PgDn scroll.
 - A choice lies on top of a question's crosses. Space chooses a name, even a crossed one, moves the

@@ -43,7 +43,7 @@ The sheet is for the morning, and the pencil is for the middle of the night. Whi
 | a, i | Put the pencil away, and then answer or get a hint |
 | ? | Explain the pencil |
 
-Browsing works as usual, and Space and x do nothing.
+Browsing works as usual, and Space and x do nothing. Writing or rubbing out keeps your place at that note, just as moving to it does, so you're still there after Esc shows all the notes.
 
 The game does the copying, and you do the reasoning. An entry follows its baby forward and backward through every move that the parent is sure of. It stops where they aren't sure who went back in its crib. A color also stops at a change of clothes that names its crib or that color.
 
@@ -81,6 +81,7 @@ The pencil:
 - An entry is only refused for clashing with one of yours or a third name, and then the pencil is unchanged.
 - A true name is never refused if the other names that you've written are true, however wrong the one that it replaces was.
 - Writing, and any third name that it brings, never changes a mark, a hint or the verdict.
+- After you write or rub out, any filter that lets that note through has it selected. A refused entry leaves your place as it was.
 - Taking the pencil out or putting it away with w changes nothing else.
 
 The rest of the pencil is only tested:

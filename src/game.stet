@@ -21,8 +21,8 @@ pub type Game {
   // This is private, so that the screen gets just the notes, and the truth only from `replay`.
   puzzle: Puzzle,
   pub readonly filter: Filter = Filter {},
-  // The note that the player last went to, counted through the whole night. It stays put while a
-  // filter hides it, so that widening the list again finds the same place.
+  // The note that the player last went to or wrote at, counted through the whole night. It stays
+  // put while a filter hides it, so that widening the list again finds the same place.
   pub readonly bookmark: Size = 0,
   // Whether the bookmark's note is open, in place of the list.
   pub readonly is_open: Bool = false,
@@ -286,22 +286,31 @@ pub fn Game.move_pencil(edit self, steps: Int) { @pencil_crib = @pencil_crib.alo
 
 pub fn Game.write(edit self, word: Word) {
   // **Writing never changes the marks, a hint or the verdict.**
-  claim identical(self, Game { ..old self, pencil: @pencil, refusal: @refusal })
+  claim identical(self, Game {
+    ..old self,
+    pencil: @pencil,
+    refusal: @refusal,
+    bookmark: @bookmark,
+  })
 
   // Only this word is written, and only where the player is.
+  spec here = (old self).current_note()
   claim every entry in @pencil.written {
-    (old @pencil.written).has(entry)
-      or entry == Entry { word, crib: @pencil_crib, at: (old self).current_note() }
+    (old @pencil.written).has(entry) or entry == Entry { word, crib: @pencil_crib, at: here }
   }
+
+  // It keeps the player's place, just as moving there does. A refused entry doesn't count.
+  claim @bookmark == if @refusal is none { here } else { old @bookmark }
 
   // **Widening the list then leaves the player on that note,** with any filter that lets it
   // through.
-  spec at = (old self).current_note()
   claim every wider: Filter {
-    if @refusal is none and is_wanted(wider, @puzzle.notes[at]) {
-      Game { ..self, filter: wider, shows_hint: false }.is_selected(at)
+    if @refusal is none and is_wanted(wider, @puzzle.notes[here]) {
+      Game { ..self, filter: wider, shows_hint: false }.is_selected(here)
     }
   }
 
-  @refusal = @pencil.write(Entry { word, crib: @pencil_crib, at: @current_note() })
+  at = @current_note()
+  @refusal = @pencil.write(Entry { word, crib: @pencil_crib, at })
+  if @refusal is none { @bookmark = at }
 }
