@@ -120,6 +120,38 @@ fn status_on(screen: Str) -> Text {
   status.words().list().join(" ")
 }
 
+fn restless_after(groups: [Str]) -> Frame { play(Game.deal(:restless, 1), groups) }
+
+const first_hint = "Notes 6, 12, 17, 20, 21, 22 and 23 rule out Ada for the early bottle."
+
+test "answering too soon covers a hint's words only until the next key" {
+  unfinished = "Choose one name for each crib"
+  keys = "a{down}"
+  expect status_on(restless_after([keys]).text()).starts_with(unfinished)
+  expect status_on(restless_after([keys, "iaa"]).text()).starts_with(unfinished)
+
+  browsed = restless_after([keys, "iaa", down])
+  expect ui.highlighted_text(browsed).lines()[1].starts_with("*12 ")
+  expect status_on(browsed.text()).starts_with(first_hint)
+
+  pencilling = restless_after([keys, "iaa", down, "aw"]).text()
+  expect pencilling.contains("Pencil in") and status_on(pencilling).starts_with(first_hint)
+}
+
+test "so does a wrong answer, and a resize isn't a key" {
+  var game = Game.deal(:restless, 1), session = ui.Session.new((80, 24))
+  hinted = keys_to_choose([:bo, :cleo, :ada, :ada]) + "i"
+  session.send_keys(hinted + "a")
+  expect status_on(render(edit session, edit game).text()).starts_with("Not quite")
+  session.resize((90, 30))
+  expect status_on(render(edit session, edit game).text()).starts_with("Not quite")
+
+  session.send_keys(down)
+  frame = render(edit session, edit game)
+  expect status_on(frame.text()).starts_with(first_hint)
+  expect frame.runs() == play(Game.deal(:restless, 1), [hinted, down], (90, 30)).runs()
+}
+
 // Takes all eight hints, and reads each of them on screens of several widths.
 fn expect_whole_hints(take game: Game) {
   for _ in 0..8 {
