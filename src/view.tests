@@ -8,7 +8,8 @@ import ./samples {
   short_puzzle,
 }
 import ./screens {
-  down, end, escape, keys_to_choose, left, notes_on, pencilled_on, play, render, right, up,
+  down, end, escape, keys_to_choose, left, notes_on, page_down, pencilled_on, play, render, right,
+  up,
 }
 
 const right_answers = keys_to_choose([:bo, :cleo, :ada, :bo])
@@ -282,6 +283,41 @@ test "no keys panic, on a screen of any size" (keys: List<u8>, columns: u8, rows
 const every_move: List<Text> = "c s h p C S H P x a i w 1 2 3 4 5 6 7 8".words()
     .map(key => copy key)
   + [" ", "\t", "\r", escape, up, down, left, right, end, right_answers, " \t \t \t \t"]
+
+test "a hint's words show after any keys, unless the last one answered or was refused" (
+  choices: List<u8>,
+) {
+  set_time_limit(120s)
+  var game = Game(:quiet, 1, short_puzzle()), session = ui.Session.new((80, 24))
+  moves = every_move + ["a", "ia"]
+  for choice in choices.first_items(40) {
+    keys = moves[choice % moves.size]
+    session.send_keys(keys)
+    status = status_on(render(edit session, edit game).text())
+    if game.hint is some(hint) and game.refusal is none {
+      expect status.starts_with(explain(hint)) != keys.ends_with("a")
+    }
+  }
+}
+
+// A hint of five rows squeezes the notes on the least screen, so that an open one has to scroll.
+const long_hint = game_with_moves(33)
+
+test "after any key a verdict over a hint is gone, and has left no trace" {
+  set_time_limit(120s)
+  before = each("", " \t \t \t \t") + "i" + each(end + up, "\r{page_down}")
+  (key, size) = (each(every_move + ["z", "?", "n", "\x01", page_down]), each((80, 24), (50, 16)))
+  expect play(long_hint, [before, "a", key], size).runs()
+    == play(long_hint, [before, key], size).runs()
+}
+
+test "a verdict outlasts the mouse and a paste, and with no hint any key but a mark" {
+  (before, after) = each(
+    ("i", each("\x1b[<65;30;12M", "\x1b[<0;30;12M", "\x1b[200~z\x1b[201~")),
+    (each("", "ix"), each(down, right, "z", "c", "\r", "w1", "??", escape)),
+  )
+  expect status_on(screen_after([before, "a", after])).starts_with("Choose one name for each crib")
+}
 
 // Makes the same moves in both games, and returns each pair of screens until one game is solved.
 fn side_by_side(
