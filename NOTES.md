@@ -46,11 +46,14 @@
 - x on the chosen name takes the choice back and crosses that name out. x on another name brings that
   one back and ends the choice, and what then shows is the question's crosses.
 - If crossing a name out would leave none, the other two come back.
-- Answers and hints go by the marks that show. Space or x puts away the verdict on a wrong answer.
+- Answers and hints go by the marks that show. With no hint, the verdict on an unfinished or wrong
+  answer stays until Space, x or i.
 - Choosing a baby for one crib doesn't cross them out for the others.
 - A wrong answer costs nothing, and doesn't say which part is wrong.
 - A hint goes by the player's sheet, so it argues against a wrong choice. It stays, with its notes
   starred, until its name is crossed out. Asking again repeats it, and doesn't count as another.
+- While there's a hint, the verdict on an unfinished or wrong answer covers its words until the next
+  key, just as a refusal does. That key still does its own job, and the notes stay put.
 - A hint is a whole argument, however long, and doesn't build on what's already crossed out.
 - Read as if they were the whole night, a hint's notes still allow the true answers.
 - Asking for a hint when the sheet is already right hands it in.

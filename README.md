@@ -26,7 +26,7 @@ A night is `quiet` (14 notes), `restless` (24) or `sleepless` (36). On the last 
 | Space | Choose that name, or take the choice back. Your crosses are kept under it |
 | x | Cross that name out, or bring it back |
 | a | Answer. Once you're right, the cribs replay the night as you move through the notes |
-| i | Get a hint: the notes that rule out a name |
+| i | Get a hint: the notes that rule out a name. An answer that isn't right covers its words only until the next key |
 | w | Take the pencil out, or put it away |
 | ?, n, q | Help, another night, quit. Quitting prints the options that play this night again |
 
@@ -102,6 +102,7 @@ Those are about what a note means, which `allows` in src/events.stet defines.
 - That a night comes out by following threads, and never without the sleepers, and that a hint doesn't mislead when it's read by itself.
 - That a note's English says what it means, and that the filters go by those words and by the clock.
 - That the keys do what they should, even when two arrive together, and that the screen, narrow or wide, shows the game's list, marks, pencil, hint and replay, and the whole of an open note's neighbors.
+- That a verdict covers a hint's words only until the next key.
 - That the pencil shows, fills in and refuses just what a slow model does, which reads the notes as English.
 - That from 50 by 16 up the marks or the pencil, the hint or a refusal, and the selected note are whole, that a smaller window says so, and that resizing changes nothing in the game.
 - That an unsolved night's screen gives nothing away, and neither the pencil nor a third name says whether you're right. The same keys are pressed on two nights with different histories, and on two with different answers.

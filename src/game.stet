@@ -29,7 +29,7 @@ pub type Game {
   pub readonly sheet: Sheet = Sheet(),
   // A position in `possibilities`.
   cursor: Size = 0,
-  // What came of handing the sheet in, until it's next changed.
+  // What came of handing the sheet in, until it's next changed, or over a hint until the next key.
   pub readonly verdict: Verdict? = none,
   pub readonly hint: Hint? = none,
   // Whether the list has just the hint's notes, in place of the filter's.
@@ -41,7 +41,7 @@ pub type Game {
   // The crib that the pencil writes in.
   pub readonly pencil_crib: Crib = :window,
   // What was in the way of an entry that has just been refused.
-  pub refusal: Entry? = none,
+  pub readonly refusal: Entry? = none,
   pub menu: Menu? = none,
 }
   // The verdict is never stale.
@@ -313,4 +313,20 @@ pub fn Game.write(edit self, word: Word) {
   at = @current_note()
   @refusal = @pencil.write(Entry { word, crib: @pencil_crib, at })
   if @refusal is none { @bookmark = at }
+}
+
+// Whether there's a refusal, or a verdict over a hint. Either lasts only until the next key.
+pub fn Game.has_passing_message(self) -> Bool {
+  @refusal is not none or (@hint is not none and @verdict is not none)
+}
+
+pub fn Game.clear_passing_message(edit self) {
+  claim identical(self, Game { ..old self, refusal: none, verdict: @verdict })
+  claim not @has_passing_message()
+
+  // With no hint the verdict stays, and a solved night stays solved.
+  claim if @hint is none or (old self).is_solved() { @verdict == old @verdict }
+
+  @refusal = none
+  if @hint is not none { @verdict = none }
 }

@@ -57,11 +57,11 @@ const title_rows = 1
 
 // This runs again after every key, so the state only changes inside a handler.
 pub fn show(edit game: Game) {
-  // A refusal lasts until the next key, even one that does nothing else. Intercepting slows every
-  // key, so it's only done while there's a refusal to put away.
-  if game.refusal is not none {
+  // Any key puts a passing message away, even one that does nothing else. Intercepting slows every
+  // key, so it's only done while there's such a message.
+  if game.has_passing_message() {
     ui.intercept_keys(event => {
-      if event is :key(_, _) { game.refusal = none }
+      if event is :key(_, _) { game.clear_passing_message() }
       false
     })
   }
@@ -131,8 +131,8 @@ fn play_area(edit game: Game, columns: Size, rows: Size) {
 
   notebook_view.show(edit game, columns, notebook_rows, is_narrow)
   ui.column(padding: (1, 0), () => {
-    // A refusal covers the status for a moment, and doesn't change its height.
-    ui.column(height: :fixed(status_rows), () => ui.text(game.refusal.map(in_the_way) else words))
+    // A passing message covers the status, and doesn't change its height.
+    ui.column(height: :fixed(status_rows), () => ui.text(passing_message(game) else words))
     for row in keys { ui.styled_text(row, wraps: false) }
   })
 
@@ -152,7 +152,15 @@ fn title_bar(game: Game) {
 }
 
 fn status(game: Game) -> Text {
-  if game.verdict is none and game.hint is some(hint) { return explain(hint) }
+  if game.hint is some(hint) { explain(hint) } else { standing(game) }
+}
+
+fn passing_message(game: Game) -> Text? {
+  if not game.has_passing_message() { return none }
+  game.refusal.map(in_the_way) else standing(game)
+}
+
+fn standing(game: Game) -> Text {
   match game.verdict {
     none => "It's morning, and all three are fast asleep. Who ended up in which crib, and who has already had the early bottle? Press ? for how to play."
     some(:unfinished) => "Choose one name for each crib, and one for the bottle, before you answer."
