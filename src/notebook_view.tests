@@ -5,7 +5,8 @@ import ./nursery { Baby }
 import ./puzzle { Puzzle, Question }
 import ./samples { game_with_moves, history_of, notes_of, short_night }
 import ./screens {
-  down, end, escape, keys_to_choose, notes_on, page_down, pencilled_on, play, render, up, words_of,
+  down, end, escape, home, keys_to_choose, notes_on, page_down, pencilled_on, play, render, up,
+  words_of,
 }
 
 // A note as it should read on the screen.
@@ -77,6 +78,14 @@ test "neighbors that only just fit are shown whole" {
   var game = Game.deal(:sleepless, 0)
   game.select_row(20)
   expect panel_text(play(game, ["\r"], (50, 18))).ends_with(in_full(game, 21))
+}
+
+test "Home and End open the first and last notes of the night, whatever the list hides" {
+  game = Game.deal(:restless, 1)
+  expect panel_text(play(game, ["s\r", each("", page_down)])).starts_with("Note 12 of 24")
+  expect panel_text(play(game, ["s\r", page_down, end])).starts_with("Note 24 of 24")
+  expect panel_text(play(game, ["s\r", page_down, end, home])).starts_with("Note 1 of 24")
+  expect notes_on(play(game, ["s\r", page_down, end, home, escape]).text()) == [12, 22]
 }
 
 type Columns = Int where 50 <= it <= 100
