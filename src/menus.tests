@@ -1,7 +1,9 @@
 import ./game { Game }
 import ./nursery { Baby }
 import ./samples { short_puzzle }
-import ./screens { escape, keys_to_choose, play, right }
+import ./screens {
+  down, end, escape, home, keys_to_choose, page_down, page_up, play, render, right, up,
+}
 
 fn screen_after(groups: [Str]) -> Text { play(Game(:quiet, 1, short_puzzle()), groups).text() }
 
@@ -46,6 +48,35 @@ test "Space and x do what the help says, whatever has been crossed out or chosen
   choice = each("", keys_to_choose([each(Baby.all)]) + "\t\t\t")
   for sentence in action.trim_suffix(".").split_text(". ") {
     expect is_true(sentence, key, at, crosses, choice)
+  }
+}
+
+// Each key's name in the help, and whether it goes to a later note.
+const browsing_keys: List<(Text, Text, Bool)> = [
+  ("↑", up, false),
+  ("↓", down, true),
+  ("Home", home, false),
+  ("End", end, true),
+  ("PgUp", page_up, false),
+  ("PgDn", page_down, true),
+]
+
+test "a key moves through the notes, open or not, unless the help says that it scrolls" {
+  (arrows, action) = keys[0]
+  (name, key, goes_later) = each(browsing_keys)
+  sentence = "{arrows} {action}".split_text(". ")
+      .first_where(each => each.split_in(ascii_set(" ,.")).has(name))
+    else panic("{name} has no help")
+
+  var game = Game.deal(:restless, 1), session = ui.Session.new(each((80, 24), (50, 16)))
+  game.select_row(11)
+  session.send_keys(each("", "\r") + key)
+  _ = render(edit session, edit game)
+  at = game.current_note()
+  if game.is_open and sentence.contains("scroll") {
+    expect at == 11
+  } else {
+    expect if goes_later { at > 11 } else { at < 11 }
   }
 }
 

@@ -5,8 +5,8 @@ import ./nursery { Baby }
 import ./puzzle { Puzzle, Question }
 import ./samples { game_with_moves, history_of, notes_of, short_night }
 import ./screens {
-  down, end, escape, home, keys_to_choose, notes_on, page_down, pencilled_on, play, render, up,
-  words_of,
+  down, end, escape, home, keys_to_choose, notes_on, page_down, page_up, pencilled_on, play, render,
+  up, words_of,
 }
 
 // A note as it should read on the screen.
@@ -101,6 +101,29 @@ test "an open note says to press Page Down just when part of a neighbor is out o
     for at, frame in open_each(game, (columns, rows)) {
       expect frame.text().contains("PgDn for more") != shows_neighbors(frame, game, at)
     }
+  }
+}
+
+test "Home and End open the night's ends from any note, at any size, and the paging keys stay" (
+  level: Level,
+  steps: u8,
+  columns: Columns,
+  rows: Rows,
+) {
+  set_time_limit(120s)
+  var game = Game.deal(level, 1), session = ui.Session.new((columns, rows))
+  session.send_keys(each("", "c", "wp", "i") + "\r" + down.repeat(steps % 36))
+  _ = render(edit session, edit game)
+  (at, last) = (game.bookmark, game.notes().size - 1)
+  for (key, expected) in [
+    (page_down, at),
+    (page_up, at),
+    (end, last),
+    (page_down, last),
+    (home, 0),
+  ] {
+    session.send_keys(key)
+    expect panel_text(render(edit session, edit game)).starts_with("Note {expected + 1} of ")
   }
 }
 
