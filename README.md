@@ -19,6 +19,8 @@ A night is `quiet` (14 notes), `restless` (24) or `sleepless` (36). On the last 
 | Key | What it does |
 |-|-|
 | ↑ ↓ | Move through the notes |
+| Home, End | Go to the first or last note in the list, or of the whole night if a note is open |
+| PgUp, PgDn | Page through the list, or scroll an open note that doesn't fit |
 | Enter | Open a note, to see what came just before and after |
 | c, s, h, p | Narrow by crib, sleeper, hour or parent. Capitals go back |
 | Esc | Close a note, or show all the notes again |

@@ -163,6 +163,9 @@ pub fn Game.open_later(edit self) {
   if @bookmark + 1 < @puzzle.notes.size { @bookmark += 1 }
 }
 
+pub fn Game.open_first(edit self) { @bookmark = 0 }
+pub fn Game.open_last(edit self) { @bookmark = @puzzle.notes.size - 1 }
+
 pub fn Game.under_cursor(self) -> Possibility { possibilities[@cursor] }
 
 // The cursor goes around at each end.

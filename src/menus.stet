@@ -9,7 +9,7 @@ const rules = """
   """
 
 const keys: List<(Text, Text)> = [
-  ("↑ ↓", "Move through the notes. So do PgUp, PgDn, Home and End."),
+  ("↑ ↓", "Move through the notes. So do Home and End. PgUp and PgDn scroll."),
   ("Enter", "Open a note, to see what came just before and after."),
   ("c s h p", "Narrow by crib, sleeper, hour or parent. Capitals go back."),
   ("Esc", "Close a note, or show all the notes again."),

@@ -137,6 +137,10 @@ test "on a screen that's too short for the neighbors, Page Down reaches the rest
 
   // The next note starts from the top again.
   expect panel_text(play(game, ["\r", page_down, down], size)).contains("╮ {in_full(game, 10)}")
+
+  // Home and End go to another note, and don't scroll this one.
+  expect panel_text(play(game, ["\r", page_down, home], size)).starts_with("Note 1 of 14")
+  expect panel_text(play(game, ["\r", end], size)).starts_with("Note 14 of 14")
 }
 
 test "without the headings, the open note is the one that's highlighted" {
