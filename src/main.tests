@@ -85,6 +85,17 @@ test "two keys do the same whether they arrive together or apart" {
   expect screen_after([start, first + second]).runs() == screen_after([start, first, second]).runs()
 }
 
+test "Esc, P and a digit all count, even if they arrive together" {
+  run_as_written()
+  Env.arguments = ["--level", "restless", "--night", "1"]
+
+  // The last group is only a pause.
+  frame = screen_after(["w", "s", "\x1bP1", ""])
+  expect words_of(frame).contains("[s]leeper: any [h]our: any [p]arent: Dad")
+  expect ui.highlighted_text(frame).lines()[1].starts_with("1 ")
+  expect pencilled_on(frame) == ["Ada in ?", "? in ?", "? in ?"]
+}
+
 fn resize_after(time: Duration, columns: Int, rows: Int) {
   Terminal.after(time, columns, rows)
   Signals.after(time, :winch)
