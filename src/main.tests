@@ -3,7 +3,9 @@ import sockets { FakeSignals }
 import system { FakeEnv, FakeLog, FakeStdin, FakeStdout }
 import unix { FakeTerminal }
 import extra/tui { Dimension, Frame, Pane, Run }
-import ./screens { down, end, escape, page_down, pencilled_on, right, up, words_of }
+import ./screens {
+  down, end, escape, home, left, page_down, page_up, pencilled_on, right, up, words_of,
+}
 
 with Env = FakeEnv.new(),
   Log = FakeLog.new(),
@@ -94,6 +96,55 @@ test "Esc, P and a digit all count, even if they arrive together" {
   expect words_of(frame).contains("[s]leeper: any [h]our: any [p]arent: Dad")
   expect ui.highlighted_text(frame).lines()[1].starts_with("1 ")
   expect pencilled_on(frame) == ["Ada in ?", "? in ?", "? in ?"]
+}
+
+const digits: List<Text> = List.filled_by(10, digit => "{digit}")
+
+// All the keys that the help names.
+const every_key: List<Text> = "c s h p C S H P x a i w n ?".words().map(key => copy key)
+  + digits
+  + [" ", "\t", "\r", escape, up, down, left, right, home, end, page_up, page_down]
+
+fn expect_same_together(keys: [Str]) {
+  Env.arguments = ["--level", "restless", "--night", "1"]
+  expect screen_after(["ws", keys.join(""), ""]).runs() == screen_after(["ws"] + keys + [""]).runs()
+}
+
+test "Esc and any two keys do the same whether they arrive together or apart" {
+  set_time_limit(120s)
+  run_as_written()
+
+  // n and a digit would deal a random night.
+  expect_same_together([escape, each(every_key.filter(key => key != "n")), each(every_key)])
+}
+
+test "so do Esc, P, a digit and whatever comes next" {
+  set_time_limit(120s)
+  run_as_written()
+  expect_same_together([escape, "P", each("1", "5", "0"), each(every_key + ["z", ".", "é"]), "7"])
+}
+
+test "Esc, P, a digit and q quit, even in a window that's too small" {
+  run_as_written()
+  (Terminal.columns, Terminal.rows) = each((80, 24), (30, 8))
+  Stdin.after(1s, "\x1bP{each(digits)}q")
+  Stdin.after(3s, "\x03")  // This ends the program if the q was lost.
+  expect main() == 0
+}
+
+// The game asks for none of these, but an earlier program may have.
+test "a terminal's reply is no key, even if it comes in two parts or loses its end" {
+  run_as_written()
+  reply = each(
+    each("1$r1 q", "0$r", "1+r544e=787465726d", "1!~3A5C", ">|xterm(390)") + each("\x1b\\", ""),
+    "1;2|4142\x1b\\",
+  )
+  refused = "w3\t3"
+  before = screen_after([refused])
+  split = each(1..=reply.size)
+  Stdin.after(1500ms, "\x1bP{reply[..split]}")
+  Stdin.after(2300ms, reply[split..])
+  expect screen_after([refused, "", ""]).runs() == before.runs()
 }
 
 fn resize_after(time: Duration, columns: Int, rows: Int) {
