@@ -93,6 +93,10 @@
 - The replay names the bottle's baby all night, so that they can be followed.
 - While the window is too small, only q and Ctrl-C act, and not even Ctrl-Z or the mouse. Once it's
   large enough, the game is back exactly as it was, and scrolled to the same place.
-- Esc and a quick second key are two keys, so Alt and a key reads as Esc and that key.
+- Esc and a quick second key are two keys, so Alt and a key reads as Esc and that key. The exception
+  is a pair that begins something that a terminal sends, such as Esc and `[` or `O`.
+- Esc, P and a digit that arrive together begin a terminal's reply too, so they wait, along with any
+  characters typed after them. They act after a second with no key, or at once at a key such as an arrow,
+  Tab or Enter. If `$`, `+`, `!` or `\` came meanwhile, it's a reply, and none of it acts.
 - Nothing is saved. A night's level and number are enough to play it again, and q prints them once the
   terminal is put back. Ctrl-C and signals print nothing.

@@ -32,6 +32,8 @@ A night is `quiet` (14 notes), `restless` (24) or `sleepless` (36). On the last 
 | w | Take the pencil out, or put it away |
 | ?, n, q | Help, another night, quit. Quitting prints the options that play this night again |
 
+Keys that arrive together, as over a slow link, do what they would one at a time. But Esc, `P` and a digit are also how a terminal begins a reply, so the game waits to see which they are. They act, with any characters that you type after them, once you pause for a second or press a key such as an arrow, Tab or Enter. If `$`, `+`, `!` or `\` comes before then, it's all taken for a reply, and ignored.
+
 ### The pencil
 
 The sheet is for the morning, and the pencil is for the middle of the night. While it's out, the cribs show what you've pencilled in for the moment just after the open or selected note, as in `Cleo in yellow` or `? in ?`. If the list is empty, they show the morning.
@@ -103,7 +105,7 @@ Those are about what a note means, which `allows` in src/events.stet defines.
 - That dealing a night and finding a hint finish, and pass those checks. The proofs say nothing of a call that panics.
 - That a night comes out by following threads, and never without the sleepers, and that a hint doesn't mislead when it's read by itself.
 - That a note's English says what it means, and that the filters go by those words and by the clock.
-- That the keys do what they should, even when two arrive together, and that the screen, narrow or wide, shows the game's list, marks, pencil, hint and replay, and the whole of an open note's neighbors.
+- That the keys do what they should, even when two arrive together, or Esc and two more, that a terminal's reply does nothing, and that the screen, narrow or wide, shows the game's list, marks, pencil, hint and replay, and the whole of an open note's neighbors.
 - That a verdict covers a hint's words only until the next key.
 - That the pencil shows, fills in and refuses just what a slow model does, which reads the notes as English.
 - That from 50 by 16 up the marks or the pencil, the hint or a refusal, and the selected note are whole, that a smaller window says so, and that resizing changes nothing in the game.

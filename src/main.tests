@@ -127,9 +127,9 @@ test "so do Esc, P, a digit and whatever comes next" {
 test "Esc, P, a digit and q quit, even in a window that's too small" {
   run_as_written()
   (Terminal.columns, Terminal.rows) = each((80, 24), (30, 8))
-  Stdin.after(1s, "\x1bP{each(digits)}q")
-  Stdin.after(3s, "\x03")  // This ends the program if the q was lost.
-  expect main() == 0
+  Stdin.after(1s, "\x1bP{each(digits)}qn3")  // After q, it's too late for another night.
+  Stdin.after(3s, "\x03")                    // This ends the program if the q was lost.
+  expect main() == 0 and left_on_terminal().contains("--level quiet")
 }
 
 // The game asks for none of these, but an earlier program may have.
