@@ -1,11 +1,10 @@
 # Notes
 
 ## Open questions
-- What if the third name would put its baby in two cribs at another note? The ticket says to fill it
-  in, but rule 11 comes first. For now my own name is accepted, the third crib stays blank, and there's
-  no message. On restless night 1, write Bo by the window at note 1, and then do the ticket's case 1.
-- Should a third name outlast the names that it came from? The ticket doesn't say, but a wrong one
-  would then still show after I'd rubbed out all my mistakes, against rule 10. For now it goes with them.
+- What if I write while the list is empty, and then widen it only part of the way? Rule 14 says that I
+  stay on the night's last note, but the list may still hide it. For now the list has just the notes that
+  match, and selects its last, and I'm back on my note as soon as it's listed. On restless night 1, narrow
+  to blue and 9 pm, and press w, 2 and H: note 18 is selected. After Esc, it's note 24.
 
 ## Rules that must always hold
 1. Every note is true of the night that really happened.
@@ -66,10 +65,13 @@
   I'm on, the remaining baby is filled in there, unless that entry would be refused. There's no message,
   and the highlight stays put. Nothing else fills one in: not rubbing out, a color, a refused entry,
   moving through the notes or another third name.
+- A third name that would put its baby in two cribs at another note is left out in silence. My own name
+  is accepted, and the third crib stays blank.
 - A third name looks, travels and is rubbed out like any other, and counts as one of the two at another
   note. It can be in the way of an entry.
 - A third name stays only while, at some note that it reaches, the other two cribs have names that I
-  wrote, or third names that stay without its help. So rubbing out one name can take several with it.
+  wrote, or third names that stay without its help. So it goes with the names that it came from, and
+  rubbing out or replacing one name can take several with it.
 - Wherever an entry shows, its own digit rubs it out everywhere, and another of its kind replaces it
   everywhere.
 - Replacing a name gives just what rubbing it out and then writing the new one gives. If the new one
@@ -91,6 +93,7 @@
   gives way to w until there are 88.
 - Each help is whole at 80 by 24.
 - The replay names the bottle's baby all night, so that they can be followed.
+- q quits at once, even with names pencilled in.
 - While the window is too small, only q and Ctrl-C act, and not even Ctrl-Z or the mouse. Once it's
   large enough, the game is back exactly as it was, and scrolled to the same place.
 - Esc and a quick second key are two keys, so Alt and a key reads as Esc and that key. The exception
