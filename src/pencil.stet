@@ -136,7 +136,7 @@ pub fn Pencil.write(edit self, entry: Entry) -> Entry? {
         and fits(@events, history)
         and is_true(entry.word, entry.crib, history[entry.at + 1])
         and are_names_true(
-          (old @written).filter(each => not replaces(entry, each, @events)),
+          (old @written).filter(each => each.crib_at(@events, entry.at) != some(entry.crib)),
           history,
         ) {
       result is none
