@@ -4,7 +4,8 @@ import system { FakeEnv, FakeLog, FakeStdin, FakeStdout }
 import unix { FakeTerminal }
 import extra/tui { Dimension, Frame, Pane, Run }
 import ./screens {
-  down, end, escape, home, left, page_down, page_up, pencilled_on, right, up, words_of,
+  down, end, escape, home, left, page_down, page_up, pencilled_on, right, selection_on, up,
+  words_of,
 }
 
 with Env = FakeEnv.new(),
@@ -94,7 +95,7 @@ test "Esc, P and a digit all count, even if they arrive together" {
   // The last group is only a pause.
   frame = screen_after(["w", "s", "\x1bP1", ""])
   expect words_of(frame).contains("[s]leeper: any [h]our: any [p]arent: Dad")
-  expect ui.highlighted_text(frame).lines()[1].starts_with("1 ")
+  expect selection_on(frame).starts_with("1 ")
   expect pencilled_on(frame) == ["Ada in ?", "? in ?", "? in ?"]
 }
 

@@ -1,20 +1,17 @@
-import ./game { Game }
 import ./nursery { Baby }
-import ./samples { short_puzzle }
+import ./samples { restless_1, short_game }
 import ./screens {
-  down, end, escape, home, keys_to_choose, page_down, page_up, play, render, right, up,
+  down, end, escape, home, keys_to_choose, page_down, page_up, render, right, screen_after, up,
 }
 
-fn screen_after(groups: [Str]) -> Text { play(Game(:quiet, 1, short_puzzle()), groups).text() }
-
 test "the help doesn't call it an undo when taking a choice back loses a cross" {
-  keeps_the_cross = screen_after(["x", right, "  "]).contains("×Ada")
-  expect keeps_the_cross or not screen_after(["?"]).contains("undo")
+  keeps_the_cross = screen_after(short_game, ["x", right, "  "]).contains("×Ada")
+  expect keeps_the_cross or not screen_after(short_game, ["?"]).contains("undo")
 }
 
 // Which of the window crib's three names aren't crossed out.
 fn names_left(groups: [Str]) -> List<Bool> {
-  screen = screen_after(groups)
+  screen = screen_after(short_game, groups)
   Baby.all.map(baby => not screen.contains("×{baby.title}"))
 }
 
@@ -68,7 +65,7 @@ test "a key moves through the notes, open or not, unless the help says that it s
       .first_where(each => each.split_in(ascii_set(" ,.")).has(name))
     else panic("{name} has no help")
 
-  var game = Game.deal(:restless, 1), session = ui.Session.new(each((80, 24), (50, 16)))
+  var game = copy restless_1, session = ui.Session.new(each((80, 24), (50, 16)))
   game.select_row(11)
   session.send_keys(each("", "\r") + key)
   _ = render(edit session, edit game)
@@ -82,20 +79,21 @@ test "a key moves through the notes, open or not, unless the help says that it s
 
 test "each help is whole at 80 by 24" {
   (opening, introduction, actions) = each(("?", rules, keys), ("w?", pencil_rules, pencil_keys))
-  shown = screen_after([opening]).replace("│", " ").words().list().join(" ")
+  shown = screen_after(short_game, [opening]).replace("│", " ").words().list().join(" ")
   written = "{introduction} {actions.map(((key, action)) => "{key} {action}").join(" ")}"
   expect shown.contains(written.words().list().join(" "))
 }
 
 test "the help mentions w, and explains the pencil only while it's out" {
-  expect screen_after([each("?", "ww?")]).contains("w        Take out the pencil")
-  expect screen_after(["w?"]).contains("The pencil · Esc goes back")
+  expect screen_after(short_game, [each("?", "ww?")]).contains("w        Take out the pencil")
+  expect screen_after(short_game, ["w?"]).contains("The pencil · Esc goes back")
 }
 
 test "the pencil's help says that the third name is filled in" {
-  expect screen_after(["w?"]).contains("the third is filled in")
+  expect screen_after(short_game, ["w?"]).contains("the third is filled in")
 }
 
 test "the pencil's help leaves the pencil out, and what it wrote as it was" {
-  expect screen_after(["w1?", "12w{right}a", each(escape, "?", "\r")]) == screen_after(["w1"])
+  expect screen_after(short_game, ["w1?", "12w{right}a", each(escape, "?", "\r")])
+    == screen_after(short_game, ["w1"])
 }

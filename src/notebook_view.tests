@@ -3,9 +3,9 @@ import ./dealer { Level }
 import ./events { Event, Sign }
 import ./nursery { Baby }
 import ./puzzle { Puzzle, Question }
-import ./samples { game_with_moves, history_of, notes_of, short_night }
+import ./samples { game_with_moves, history_of, notes_of, restless_1, short_night }
 import ./screens {
-  down, end, escape, home, keys_to_choose, notes_on, page_down, page_up, pencilled_on, play, render,
+  down, end, escape, home, notes_on, page_down, page_up, pencilled_on, play, render, right_answers,
   up, words_of,
 }
 
@@ -65,7 +65,7 @@ test "an open note shows the whole of both neighbors, on a narrow or short scree
 }
 
 test "an open note's neighbors fit at every width, whatever the status says" {
-  keys = each("", "i", keys_to_choose([:bo, :cleo, :ada, :bo]) + "a")
+  keys = each("", "i", right_answers + "a")
   for columns in 50..=96 {
     var session = ui.Session.new((columns, 24)), played = wordy_game()
     session.send_keys(keys)
@@ -81,11 +81,10 @@ test "neighbors that only just fit are shown whole" {
 }
 
 test "Home and End open the first and last notes of the night, whatever the list hides" {
-  game = Game.deal(:restless, 1)
-  expect panel_text(play(game, ["s\r", each("", page_down)])).starts_with("Note 12 of 24")
-  expect panel_text(play(game, ["s\r", page_down, end])).starts_with("Note 24 of 24")
-  expect panel_text(play(game, ["s\r", page_down, end, home])).starts_with("Note 1 of 24")
-  expect notes_on(play(game, ["s\r", page_down, end, home, escape]).text()) == [12, 22]
+  expect panel_text(play(restless_1, ["s\r", each("", page_down)])).starts_with("Note 12 of 24")
+  expect panel_text(play(restless_1, ["s\r", page_down, end])).starts_with("Note 24 of 24")
+  expect panel_text(play(restless_1, ["s\r", page_down, end, home])).starts_with("Note 1 of 24")
+  expect notes_on(play(restless_1, ["s\r", page_down, end, home, escape]).text()) == [12, 22]
 }
 
 type Columns = Int where 50 <= it <= 100

@@ -1,16 +1,12 @@
+// These tests all play restless night 1.
 import extra/tui { Frame }
+import ./samples { restless_1 }
 import ./screens {
-  down, escape, home, keys_to_choose, left, notes_on, page_down, pencilled_on, play, render, right,
-  up, words_of,
+  cursor_on, down, escape, home, left, notes_on, page_down, pencilled_on, play, render, right,
+  right_answers, screen_after, selection_on, up, words_of,
 }
 
-// The answers are Bo, Cleo, Ada, and Bo for the bottle.
-const night = Game.deal(:restless, 1)
-const right_answers = keys_to_choose([:bo, :cleo, :ada, :bo])
 const blank = "? in ?"
-
-fn frame_after(groups: [Str]) -> Frame { play(night, groups) }
-fn screen_after(groups: [Str]) -> Text { frame_after(groups).text() }
 
 // The keys that select this note in the whole list.
 fn note(number: Size) -> Text { home + down.repeat(number - 1) }
@@ -21,7 +17,7 @@ type Stretch = (Crib, Size, Size, Text)
 // Goes through every note, on a wide screen and a narrow one. Any crib that's left out is blank.
 fn expect_whole_night(groups: [Str], stretches: [Stretch]) {
   for size in [(80, 24), (50, 16)] {
-    var game = copy night, session = ui.Session.new(size)
+    var game = copy restless_1, session = ui.Session.new(size)
     for keys in groups + [home] { session.send_keys(keys, uses_alt: false) }
     _ = render(edit session, edit game)
     for number in 1..=game.notes().size {
@@ -64,17 +60,17 @@ test "an entry can be replaced or rubbed out wherever it shows" {
 }
 
 test "an entry goes through the notes that the list hides, and an empty list shows the morning" {
-  expect notes_on(screen_after(["wssss"])) == [6, 12, 13, 18]
+  expect notes_on(screen_after(restless_1, ["wssss"])) == [6, 12, 13, 18]
   opened = "wssss{down.repeat(3)}37\r"
   for number in 18..=24 {
-    expect pencilled_on(frame_after([opened, down.repeat(number - 18)])) == match number {
+    expect pencilled_on(play(restless_1, [opened, down.repeat(number - 18)])) == match number {
       18..=20 => ["Cleo in blue", blank, blank]
       21..=23 => [blank, "Cleo in blue", blank]
       else => [blank, "Cleo in ?", blank]
     }
   }
 
-  emptied = frame_after([opened, down.repeat(each(0, 6)), escape, "h"])
+  emptied = play(restless_1, [opened, down.repeat(each(0, 6)), escape, "h"])
   expect emptied.text().contains("Nobody wrote about that.")
   expect pencilled_on(emptied) == [blank, "Cleo in ?", blank]
 }
@@ -84,19 +80,17 @@ test "the pencil writes at the selected note of a narrowed list, or else in the 
   expect_whole_night(["wssssh{right}4", escape], [(:middle, 24, 24, "? in red")])
 }
 
-fn selection_after(groups: [Str]) -> Text { ui.highlighted_text(frame_after(groups)).lines()[1] }
-
 test "Esc stays at the note that I've just pencilled at, but not at one that narrowing chose" {
-  expect selection_after(["s", escape]).starts_with("1 ")
+  expect selection_on(play(restless_1, ["s", escape])).starts_with("1 ")
 
   written = "s{escape}sw1{escape}"
-  expect screen_after([written]).contains("Last night's 24 notes")
-  expect selection_after([written]).starts_with("12 ")
-  expect pencilled_on(frame_after([written])) == ["Ada in ?", blank, blank]
+  expect screen_after(restless_1, [written]).contains("Last night's 24 notes")
+  expect selection_on(play(restless_1, [written])).starts_with("12 ")
+  expect pencilled_on(play(restless_1, [written])) == ["Ada in ?", blank, blank]
 
-  expect screen_after([written, "ssssh"]).contains("Nobody wrote about that.")
-  expect selection_after([written, "ssssh2", escape]).starts_with("24 ")
-  expect pencilled_on(frame_after([written, "ssssh2", escape])) == ["Bo in ?", blank, blank]
+  expect screen_after(restless_1, [written, "ssssh"]).contains("Nobody wrote about that.")
+  expect selection_on(play(restless_1, [written, "ssssh2", escape])).starts_with("24 ")
+  expect pencilled_on(play(restless_1, [written, "ssssh2", escape])) == ["Bo in ?", blank, blank]
 }
 
 const browsing_keys: List<Text> =
@@ -105,7 +99,7 @@ const browsing_keys: List<Text> =
 // The cribs have entries to begin with, so that a digit may write, replace, rub out or be refused.
 test "however I came to a note, writing there keeps my place, and a refusal doesn't" {
   set_time_limit(120s)
-  var game = copy night, session = ui.Session.new((80, 24))
+  var game = copy restless_1, session = ui.Session.new((80, 24))
   for keys in ["w{note(9)}35{right}1", each(browsing_keys), each(browsing_keys)] {
     session.send_keys(keys)
   }
@@ -126,39 +120,44 @@ test "however I came to a note, writing there keeps my place, and a refusal does
 test "a wrong entry is accepted in silence, and leaves the marks and the hint alone" {
   wrong = "w{note(9)}1"
   expect_whole_night([wrong], [(:window, 7, 13, "Ada in ?")])
-  expect screen_after([wrong]).lines()[6..] == screen_after(["w", note(9)]).lines()[6..]
-  expect frame_after([wrong, " xw"]).runs() == frame_after([note(9)]).runs()
+  expect screen_after(restless_1, [wrong]).lines()[6..]
+    == screen_after(restless_1, ["w", note(9)]).lines()[6..]
+  expect play(restless_1, [wrong, " xw"]).runs() == play(restless_1, [note(9)]).runs()
 
   hinted = wrong + " xw2wi"
-  (_, some(hint)) = words_of(frame_after(["i"])).cut_text("╯ Note") else panic("there's no hint")
+  (_, some(hint)) =
+    words_of(play(restless_1, ["i"])).cut_text("╯ Note") else panic("there's no hint")
   advice = hint.cut_text("out.").0
-  expect screen_after([hinted]).lines()[..6] == screen_after(["i"]).lines()[..6]
-  expect words_of(frame_after([hinted])).contains(advice)
+  expect screen_after(restless_1, [hinted]).lines()[..6]
+    == screen_after(restless_1, ["i"]).lines()[..6]
+  expect words_of(play(restless_1, [hinted])).contains(advice)
 
-  back = frame_after([hinted, "w", escape, note(9)])
+  back = play(restless_1, [hinted, "w", escape, note(9)])
   expect words_of(back).contains(advice) and pencilled_on(back) == ["Ada in ?", blank, blank]
 }
 
 test "a puts the pencil away and answers, and then w does nothing until another night" {
   solved = "w{note(10)}{left}28w{right_answers}wa"
-  expect screen_after([solved]).contains("Good morning! That's everyone, without a hint.")
-  expect pencilled_on(frame_after([solved])) == ["Bo in purple", "Cleo in yellow", "Ada in red"]
-  expect frame_after([solved, each("w", "w1")]).runs() == frame_after([solved]).runs()
+  expect screen_after(restless_1, [solved])
+    .contains("Good morning! That's everyone, without a hint.")
+  expect pencilled_on(play(restless_1, [solved]))
+    == ["Bo in purple", "Cleo in yellow", "Ada in red"]
+  expect play(restless_1, [solved, each("w", "w1")]).runs() == play(restless_1, [solved]).runs()
 
-  fresh = screen_after([solved, "n2"])
+  fresh = screen_after(restless_1, [solved, "n2"])
   expect fresh.lines()[4].replace(" ", "") == "│AdaBoCleo│".repeat(4)
   expect_whole_night([solved, "n2w"], [])
 }
 
 test "another night starts with the pencil away, and its menu's digits write nothing" {
-  expect screen_after(["w1", "n2"]).contains("Early bottle")
+  expect screen_after(restless_1, ["w1", "n2"]).contains("Early bottle")
   expect_whole_night(["w{right}1", "n2w"], [])
-  expect frame_after(["w", "n4w", escape]).runs() == frame_after(["w"]).runs()
+  expect play(restless_1, ["w", "n4w", escape]).runs() == play(restless_1, ["w"]).runs()
 }
 
 test "a and i put the pencil away, and then do what they would have done" {
   (marks, key) = (each("", "x", " \t \t \t \t", right_answers), each("a", "i"))
-  expect frame_after([marks, "w3", key]).runs() == frame_after([marks, key]).runs()
+  expect play(restless_1, [marks, "w3", key]).runs() == play(restless_1, [marks, key]).runs()
 }
 
 test "the arrows and Tab move the highlight, and go around at the ends" {
@@ -170,14 +169,14 @@ test "the arrows and Tab move the highlight, and go around at the ends" {
     ("\t\t\t", "Ada in ?"),
     (left + right, "Ada in ?"),
   )
-  frame = play(night, ["w1\t2\t\t", keys], (each(50, 80), 24))
-  expect ui.highlighted_text(frame).lines()[0] == expected
+  frame = play(restless_1, ["w1\t2\t\t", keys], (each(50, 80), 24))
+  expect cursor_on(frame) == expected
 }
 
 test "both cursors keep their places, and digits write nothing while the pencil is away" {
-  expect frame_after([right, "w", left, "w"]).runs() == frame_after([right]).runs()
-  expect frame_after(["w", left, "3w", right, "12345678w"]).runs()
-    == frame_after(["w", left, "3"]).runs()
+  expect play(restless_1, [right, "w", left, "w"]).runs() == play(restless_1, [right]).runs()
+  expect play(restless_1, ["w", left, "3w", right, "12345678w"]).runs()
+    == play(restless_1, ["w", left, "3"]).runs()
 }
 
 test "each digit writes what the screen says that it does" {
@@ -191,14 +190,14 @@ test "each digit writes what the screen says that it does" {
     ("7", "blue"),
     ("8", "purple"),
   )
-  frame = play(night, ["w", digit], (each(50, 77, 78, 96), 24))
+  frame = play(restless_1, ["w", digit], (each(50, 77, 78, 96), 24))
   expect frame.text().contains("{digit} {word}")
   expect pencilled_on(frame)[0] == if digit <= "3" { "{word} in ?" } else { "? in {word}" }
 }
 
 // Returns the refusal in the status, without its full stop.
 fn refusal_after(groups: [Str]) -> Text? {
-  rest = try screen_after(groups).cut_text(" You have ").1
+  rest = try screen_after(restless_1, groups).cut_text(" You have ").1
   "You have {rest.cut_text(".\n").0}"
 }
 
@@ -209,7 +208,7 @@ test "a name can't be in two cribs, and the refusal gives the nearest clash" {
 
   late = "{cleo_twice}{note(24)}{left}23"
   expect refusal_after([late]) == "You have Cleo in the window crib at note 13"
-  expect pencilled_on(frame_after([late])) == ["Bo in ?", blank, blank]
+  expect pencilled_on(play(restless_1, [late])) == ["Bo in ?", blank, blank]
 
   early = "{late}{note(1)}{right}3"
   expect refusal_after([early]) == "You have Cleo in the window crib at note 7"
@@ -230,8 +229,8 @@ test "a crib can't have two colors" {
 test "after any key a refusal is gone, and has left no trace" {
   key = each(" ", "x", "z", "9", "1", "w", "a", "i", "?", "n", "c", "\r", "\t", "\x01", escape, up)
   size = each((80, 24), (50, 16))
-  expect play(night, [cleo_twice, key], size).runs()
-    == play(night, [cleo_twice.trim_suffix("3"), key], size).runs()
+  expect play(restless_1, [cleo_twice, key], size).runs()
+    == play(restless_1, [cleo_twice.trim_suffix("3"), key], size).runs()
 }
 
 test "a key that puts one refusal away can bring another" {
@@ -247,10 +246,10 @@ test "a refusal stays when the mouse moves the list" {
 
 test "a refusal covers a hint's words for one key, and moves nothing else" {
   (before, size) = ("iw3{right}", each((80, 24), (50, 16)))
-  (hinted, refused) = (play(night, [before], size), play(night, [before, "3"], size))
+  (hinted, refused) = (play(restless_1, [before], size), play(restless_1, [before, "3"], size))
   expect words_of(hinted).contains("When you see why") and words_of(refused).contains("You have")
   expect refused.text().cut_text(" You have").0 == hinted.text().cut_text(" Note").0
-  expect play(night, [before, "3 "], size).runs() == hinted.runs()
+  expect play(restless_1, [before, "3 "], size).runs() == hinted.runs()
 }
 
 // Cleo by the window and Ada in the middle, at note 9. That leaves Bo, who crosses both muddles.
@@ -280,32 +279,33 @@ const ada_at_18: List<Stretch> = [
 
 test "the third name is filled in, and may go further than the other two" {
   expect_whole_night([two_names], long_thread("Bo") + [cleo_at_9, ada_at_9])
-  expect ui.highlighted_text(frame_after([two_names])).lines()[0] == "Ada in ?"
+  expect cursor_on(play(restless_1, [two_names])) == "Ada in ?"
 }
 
 test "a third name looks just as if the player had written it" {
   rewritten = "{right}22{left}"
   size = each((80, 24), (50, 16))
-  expect play(night, [two_names], size).runs() == play(night, [two_names, rewritten], size).runs()
+  expect play(restless_1, [two_names], size).runs()
+    == play(restless_1, [two_names, rewritten], size).runs()
 }
 
 test "a third name counts as one of the two at another note, and marks nothing" {
   keys = "{two_names}{note(18)}{left}3"
   expect_whole_night([keys], long_thread("Bo") + [cleo_at_9, ada_at_9] + cleo_at_18 + ada_at_18)
-  expect frame_after([keys, "w"]).runs() == frame_after([note(18)]).runs()
+  expect play(restless_1, [keys, "w"]).runs() == play(restless_1, [note(18)]).runs()
 }
 
 test "a third name's own digit rubs it out everywhere, and a color doesn't bring it back" {
   rubbed_out = "{two_names}{note(24)}{left}2"
   expect_whole_night([rubbed_out], [cleo_at_9, ada_at_9])
-  expect pencilled_on(frame_after([rubbed_out, note(9), left, "8"]))
+  expect pencilled_on(play(restless_1, [rubbed_out, note(9), left, "8"]))
     == ["Cleo in ?", "Ada in ?", "? in purple"]
 }
 
 test "a third name can be in the way" {
   refused = "{two_names}{note(18)}{left}2"
   expect refusal_after([refused]) == "You have Bo in the middle crib at note 18"
-  expect pencilled_on(frame_after([refused])) == [blank, "Bo in ?", blank]
+  expect pencilled_on(play(restless_1, [refused])) == [blank, "Bo in ?", blank]
 }
 
 test "a name can be corrected once its third is filled in" {
@@ -340,7 +340,7 @@ test "a correction is refused by a third name that would stay, and then every na
 const two_apart = "w{note(9)}3{note(24)}2{note(9)}"
 
 test "a name in place of another brings the third, but moving or a refused entry doesn't" {
-  expect pencilled_on(frame_after([two_apart, each("", "2", "{right}3")]))
+  expect pencilled_on(play(restless_1, [two_apart, each("", "2", "{right}3")]))
     == ["Cleo in ?", blank, "Bo in ?"]
   expect_whole_night(
     [two_apart, "1"],
@@ -354,14 +354,15 @@ test "two wrong names bring a third, in silence" {
     [wrong],
     long_thread("Cleo") + [(:window, 7, 13, "Ada in ?"), (:middle, 7, 13, "Bo in ?")],
   )
-  expect screen_after([wrong]).lines()[6..] == screen_after(["w", note(9)]).lines()[6..]
+  expect screen_after(restless_1, [wrong]).lines()[6..]
+    == screen_after(restless_1, ["w", note(9)]).lines()[6..]
 }
 
 test "if the list is empty, the third name is the morning's" {
   morning = "wssssh28{right}35"
-  expect screen_after([morning]).contains("Nobody wrote about that.")
-  expect pencilled_on(frame_after([morning])) == ["Bo in purple", "Cleo in yellow", "Ada in ?"]
-  expect pencilled_on(frame_after([morning, escape, note(14)]))
+  expect screen_after(restless_1, [morning]).contains("Nobody wrote about that.")
+  expect pencilled_on(play(restless_1, [morning])) == ["Bo in purple", "Cleo in yellow", "Ada in ?"]
+  expect pencilled_on(play(restless_1, [morning, escape, note(14)]))
     == ["Cleo in ?", "Ada in ?", "Bo in purple"]
 }
 
@@ -406,8 +407,8 @@ test "a third name that the player rubs out and writes again is the player's own
 
 test "filling in a name leaves the marks and the hint alone" {
   before = "x{right} i{escape}{note(9)}"
-  expect pencilled_on(frame_after([before, two_names]))[2] == "Bo in ?"
-  expect frame_after([before, two_names, "w"]).runs() == frame_after([before]).runs()
+  expect pencilled_on(play(restless_1, [before, two_names]))[2] == "Bo in ?"
+  expect play(restless_1, [before, two_names, "w"]).runs() == play(restless_1, [before]).runs()
 }
 
 // Returns each row of the notes' panel, with its place on the screen.
@@ -424,7 +425,7 @@ test "browsing is the same with the pencil out, and the notes stay put, at any w
   (earlier, later) = each(("", page_down), ("", "c{down}\r{down}"), ("i", escape))
   rows = each(16, 18, 24)
   for columns in 50..=96 {
-    expect notes_panel(play(night, [earlier, "w", later], (columns, rows)))
-      == notes_panel(play(night, [earlier, later], (columns, rows)))
+    expect notes_panel(play(restless_1, [earlier, "w", later], (columns, rows)))
+      == notes_panel(play(restless_1, [earlier, later], (columns, rows)))
   }
 }

@@ -54,6 +54,11 @@ pub fn short_puzzle() -> Puzzle {
   Puzzle.new(notes_of(short_night), history_of(short_night)) catch flaw { panic("it's {flaw}") }
 }
 
+pub const short_game = Game(:quiet, 1, short_puzzle())
+
+// A night that a player could be dealt. Its four answers happen to be the short night's.
+pub const restless_1 = Game.deal(:restless, 1)
+
 // Each hint about this night needs all of its moves, and no note is longer than theirs.
 pub fn game_with_moves(count: Size) -> Game {
   events = [Event.recognized(:in_crib(:window), :ada), :recognized(:in_crib(:middle), :bo)]

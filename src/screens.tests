@@ -30,6 +30,13 @@ pub fn play(take game: Game, groups: [Str], size: (Int, Int) = (80, 24)) -> Fram
   render(edit session, edit game)
 }
 
+pub fn screen_after(game: Game, groups: [Str]) -> Text { play(game, groups).text() }
+
+// The cursor under the cribs is the first thing that's highlighted, and the selected note is the
+// second.
+pub fn cursor_on(frame: Frame) -> Text { ui.highlighted_text(frame).lines()[0] }
+pub fn selection_on(frame: Frame) -> Text { ui.highlighted_text(frame).lines()[1] }
+
 // Returns all that's on the screen, with one space between words.
 pub fn words_of(frame: Frame) -> Text { frame.text().words().list().join(" ") }
 
@@ -43,6 +50,9 @@ pub fn notes_on(screen: Str) -> List<Int> {
 pub fn keys_to_choose(answers: [Baby]) -> Text {
   answers.map(baby => right.repeat(Int(baby)) + " " + right.repeat(3 - Int(baby))).join("")
 }
+
+// These are right for both `short_game` and `restless_1`.
+pub const right_answers = keys_to_choose([:bo, :cleo, :ada, :bo])
 
 // Returns what each crib reads while the pencil is out, from the window to the door.
 pub fn pencilled_on(frame: Frame) -> List<Text> {

@@ -1,7 +1,8 @@
 import extra/tui { Frame }
 import ./dealer { Level }
 import ./puzzle { Puzzle }
-import ./screens { down, keys_to_choose, left, play, render, right }
+import ./samples { restless_1 }
+import ./screens { down, home, keys_to_choose, left, play, render, right, screen_after }
 import ./sheet { Sheet }
 
 // Returns the letters above the filters and the notes, without the pictures and the spaces.
@@ -47,7 +48,7 @@ test "the replay shows each crib as it was after the note that the player is on"
   night = dealer.deal(level, 1)
   var game = Game(level, 1, night), session = ui.Session.new((columns, 24))
   session.send_keys(keys_to_choose(answers_to(night)) + "a")
-  session.send_keys(each("", "c", "S", "H", "p", "Cp") + "\x1b[H" + each("", "\r"))
+  session.send_keys(each("", "c", "S", "H", "p", "Cp") + home + each("", "\r"))
   var seen = Set<Size>()
   for _ in 0..night.notes.size {
     frame = render(edit session, edit game)
@@ -69,38 +70,36 @@ test "each question shows its own marks" {
   expect words_at_top(frame, columns < 78) == laid_out(cells, columns < 78)
 }
 
-// On this night the answers are Bo, Cleo, Ada, and Bo for the bottle.
-fn screen_after(groups: [Str]) -> Text { play(Game.deal(:restless, 1), groups).text() }
-
-fn window_marks(groups: [Str]) -> Text {
-  screen_after(groups).lines()[4].split_text("│").list()[1].words().list().join(" ")
+fn window_marks(game: Game, groups: [Str]) -> Text {
+  screen_after(game, groups).lines()[4].split_text("│").list()[1].words().list().join(" ")
 }
 
 test "taking a choice back leaves the crosses that were there before" {
   tried = "x{right} {right} "
-  expect window_marks([tried]) == "×Ada ×Bo [Cleo]"
-  expect window_marks([tried, " "]) == "×Ada Bo Cleo"
-  expect window_marks([tried, " ", left, left, " "]) == "[Ada] ×Bo ×Cleo"
-  expect window_marks([tried, " ", left, left, "  "]) == "×Ada Bo Cleo"
+  expect window_marks(restless_1, [tried]) == "×Ada ×Bo [Cleo]"
+  expect window_marks(restless_1, [tried, " "]) == "×Ada Bo Cleo"
+  expect window_marks(restless_1, [tried, " ", left, left, " "]) == "[Ada] ×Bo ×Cleo"
+  expect window_marks(restless_1, [tried, " ", left, left, "  "]) == "×Ada Bo Cleo"
 }
 
 test "a name that crosses have left as the only one stays, until it's crossed out" {
   settled = "x{right}x{right} "
-  expect window_marks([settled]) == "×Ada ×Bo [Cleo]"
-  expect window_marks([settled, left, left, " x"]) == "×Ada ×Bo [Cleo]"
-  expect window_marks([settled, left, left, " x", right, right, "x"]) == "Ada Bo ×Cleo"
+  expect window_marks(restless_1, [settled]) == "×Ada ×Bo [Cleo]"
+  expect window_marks(restless_1, [settled, left, left, " x"]) == "×Ada ×Bo [Cleo]"
+  expect window_marks(restless_1, [settled, left, left, " x", right, right, "x"]) == "Ada Bo ×Cleo"
 }
 
 test "bringing a name back ends a choice, and what shows is then the crosses" {
-  expect window_marks([right, " ", left, "x"]) == "Ada Bo ×Cleo"
-  expect window_marks([right, " ", left, "x", "  "]) == "Ada Bo ×Cleo"
+  expect window_marks(restless_1, [right, " ", left, "x"]) == "Ada Bo ×Cleo"
+  expect window_marks(restless_1, [right, " ", left, "x", "  "]) == "Ada Bo ×Cleo"
 }
 
 test "crossing out a wrong choice, as a hint says to, keeps the earlier cross" {
   hinted = "x{right}{right} {right}" + keys_to_choose([:cleo, :ada, :bo]) + "i"
-  expect screen_after([hinted])
+  expect screen_after(restless_1, [hinted])
     .contains("Notes 8, 11, 13, 18 and 21 rule out Cleo for the window crib.")
-  expect window_marks([hinted, "x"]) == "×Ada [Bo] ×Cleo"
-  expect not screen_after([hinted, "x"]).contains("rule out")
-  expect screen_after([hinted, "xa"]).contains("Good morning! That's everyone, with 1 hint.")
+  expect window_marks(restless_1, [hinted, "x"]) == "×Ada [Bo] ×Cleo"
+  expect not screen_after(restless_1, [hinted, "x"]).contains("rule out")
+  expect screen_after(restless_1, [hinted, "xa"])
+    .contains("Good morning! That's everyone, with 1 hint.")
 }

@@ -4,115 +4,121 @@ import ./events { Event }
 import ./nursery { Crib, Nursery }
 import ./puzzle { Puzzle }
 import ./samples {
-  bedtime, game_with_moves, history_from, history_of, notes_of, nursery_of, short_night,
-  short_puzzle,
+  bedtime, game_with_moves, history_from, history_of, notes_of, nursery_of, restless_1, short_game,
+  short_night, short_puzzle,
 }
 import ./screens {
-  down, end, escape, keys_to_choose, left, notes_on, page_down, pencilled_on, play, render, right,
-  up,
+  cursor_on, down, end, escape, keys_to_choose, left, notes_on, page_down, pencilled_on, play,
+  render, right, right_answers, screen_after, selection_on, up,
 }
 
-const right_answers = keys_to_choose([:bo, :cleo, :ada, :bo])
-
-fn frame_after(groups: [Str]) -> Frame { play(Game(:quiet, 1, short_puzzle()), groups) }
-fn screen_after(groups: [Str]) -> Text { frame_after(groups).text() }
-
-// The sheet's cursor is the first thing that's highlighted, and the selected note is the second.
-fn cursor_after(groups: [Str]) -> Text { ui.highlighted_text(frame_after(groups)).lines()[0] }
-fn selection_after(groups: [Str]) -> Text { ui.highlighted_text(frame_after(groups)).lines()[1] }
-
 test "the screen shows the cribs, and each note with its time and its writer" {
-  screen = screen_after([])
+  screen = screen_after(short_game, [])
   expect screen.contains(each("Window crib", "Middle crib", "Door crib", "quiet night 1"))
   expect screen.contains(" 1  9:00 pm Mom The one in red is Ada. I'd know that hiccup anywhere.")
   expect screen.contains(" 8  1:40 am Dad Door crib: blue sleeper, both fists in the air.")
 }
 
-test "Down goes to the next note" { expect selection_after([down]).starts_with("2  9:40 pm") }
+test "Down goes to the next note" {
+  expect selection_on(play(short_game, [down])).starts_with("2  9:40 pm")
+}
 
 test "a long night scrolls" {
   expect ui.highlighted_text(play(Game.deal(:sleepless, 1), [end])).contains("36  5:")
 }
 
-fn notes_after(groups: [Str]) -> List<Int> { notes_on(screen_after(groups)) }
+fn notes_after(game: Game, groups: [Str]) -> List<Int> { notes_on(screen_after(game, groups)) }
 
 test "c, s, h and p narrow the list, and their capitals go backward" {
-  expect notes_after(["c"]) == [4, 7] and screen_after(["c"]).contains("[c]rib: window")
-  expect notes_after(["s"]) == [1, 5] and screen_after(["s"]).contains("[s]leeper: red")
-  expect notes_after(["hhh"]) == [4, 5] and screen_after(["hhh"]).contains("[h]our: 11 pm")
-  expect notes_after(["P"]) == [2, 4, 6, 8] and screen_after(["P"]).contains("[p]arent: Dad")
-  expect notes_after(["cP"]) == [4] and screen_after(["cP"]).contains("1 of 8 notes")
+  expect notes_after(short_game, ["c"]) == [4, 7]
+    and screen_after(short_game, ["c"]).contains("[c]rib: window")
+  expect notes_after(short_game, ["s"]) == [1, 5]
+    and screen_after(short_game, ["s"]).contains("[s]leeper: red")
+  expect notes_after(short_game, ["hhh"]) == [4, 5]
+    and screen_after(short_game, ["hhh"]).contains("[h]our: 11 pm")
+  expect notes_after(short_game, ["P"]) == [2, 4, 6, 8]
+    and screen_after(short_game, ["P"]).contains("[p]arent: Dad")
+  expect notes_after(short_game, ["cP"]) == [4]
+    and screen_after(short_game, ["cP"]).contains("1 of 8 notes")
 }
 
 test "a filter that matches nothing says so, and the keys still work" {
-  expect screen_after(["cs"]).contains("Nobody wrote about that.")
-  expect notes_after(["cs", down, escape]).size == 8
+  expect screen_after(short_game, ["cs"]).contains("Nobody wrote about that.")
+  expect notes_after(short_game, ["cs", down, escape]).size == 8
 }
 
 test "Esc shows every note again, and stays on the same one" {
-  expect selection_after(["c", down, escape]).starts_with("7 ")
-  expect selection_after([down, "c", escape]).starts_with("2 ")
+  expect selection_on(play(short_game, ["c", down, escape])).starts_with("7 ")
+  expect selection_on(play(short_game, [down, "c", escape])).starts_with("2 ")
 }
 
 test "an open note shows its real neighbors, even those that the filter hides" {
-  expect notes_after(["c\r"]) == [2, 3, 4, 5, 6] and screen_after(["c\r"]).contains("Note 4 of 8")
+  expect notes_after(short_game, ["c\r"]) == [2, 3, 4, 5, 6]
+    and screen_after(short_game, ["c\r"]).contains("Note 4 of 8")
 }
 
 test "an open note steps through the night, and stops at each end" {
-  expect notes_after(["c\r", down]) == [3, 4, 5, 6, 7]
-  expect notes_after(["\r", up]) == [1, 2, 3]
-  expect screen_after(["\r", up]).contains("Nothing came before.")
-  expect notes_after([end, "\r", down]) == [6, 7, 8]
-  expect screen_after([end, "\r", down]).contains("Then it was morning.")
+  expect notes_after(short_game, ["c\r", down]) == [3, 4, 5, 6, 7]
+  expect notes_after(short_game, ["\r", up]) == [1, 2, 3]
+  expect screen_after(short_game, ["\r", up]).contains("Nothing came before.")
+  expect notes_after(short_game, [end, "\r", down]) == [6, 7, 8]
+  expect screen_after(short_game, [end, "\r", down]).contains("Then it was morning.")
 }
 
 test "closing a note goes back to the narrowed list" {
-  expect notes_after(["c\r", each(escape, "\r")]) == [4, 7]
-  expect selection_after(["\r", down, down, escape]).starts_with("3 ")
+  expect notes_after(short_game, ["c\r", each(escape, "\r")]) == [4, 7]
+  expect selection_on(play(short_game, ["\r", down, down, escape])).starts_with("3 ")
 }
 
 test "there's nothing to open in an empty list" {
-  expect screen_after(["cs\r"]).contains("Nobody wrote about that.")
+  expect screen_after(short_game, ["cs\r"]).contains("Nobody wrote about that.")
 }
 
 test "the arrows and Tab move along the names, and go around at the ends" {
-  expect cursor_after([]) == "Ada" and cursor_after([right]) == "Bo"
-  expect cursor_after([left]) == "Cleo" and cursor_after([left, right]) == "Ada"
-  expect screen_after(["\t "]).replace(" ", "").contains("│AdaBoCleo││[Ada]×Bo×Cleo││AdaBoCleo│")
+  expect cursor_on(play(short_game, [])) == "Ada" and cursor_on(play(short_game, [right])) == "Bo"
+  expect cursor_on(play(short_game, [left])) == "Cleo"
+    and cursor_on(play(short_game, [left, right])) == "Ada"
+  expect screen_after(short_game, ["\t "])
+    .replace(" ", "")
+    .contains("│AdaBoCleo││[Ada]×Bo×Cleo││AdaBoCleo│")
 }
 
 test "x crosses a name out, and brings it back" {
-  expect screen_after(["x"]).contains("×Ada") and screen_after(["x"]).count("×") == 1
-  expect not screen_after(["xx"]).contains("×")
+  expect screen_after(short_game, ["x"]).contains("×Ada")
+    and screen_after(short_game, ["x"]).count("×") == 1
+  expect not screen_after(short_game, ["xx"]).contains("×")
 }
 
 test "a says how the answers stand" {
-  expect screen_after([" a"]).contains("Choose one name for each crib")
-  expect screen_after([right_answers, left, " a"]).contains("Not quite")
-  expect screen_after([right_answers, "a"]).contains("Good morning!")
+  expect screen_after(short_game, [" a"]).contains("Choose one name for each crib")
+  expect screen_after(short_game, [right_answers, left, " a"]).contains("Not quite")
+  expect screen_after(short_game, [right_answers, "a"]).contains("Good morning!")
 }
 
 test "nothing is given away before a, or after the next change" {
-  expect not screen_after([right_answers]).contains("Good morning!")
-  expect not screen_after([right_answers, left, " ax"]).contains("Not quite")
+  expect not screen_after(short_game, [right_answers]).contains("Good morning!")
+  expect not screen_after(short_game, [right_answers, left, " ax"]).contains("Not quite")
 }
 
 test "a hint lists its notes, whatever the filter was, and says what they rule out" {
   keys = [each("", "cs", "\r"), "i"]
-  expect notes_after(keys) == [2, 4] and cursor_after(keys) == "Ada"
-  expect screen_after(keys).contains("Notes 2 and 4 rule out Ada for the window crib.")
+  expect notes_after(short_game, keys) == [2, 4] and cursor_on(play(short_game, keys)) == "Ada"
+  expect screen_after(short_game, keys).contains("Notes 2 and 4 rule out Ada for the window crib.")
 }
 
 test "a hint's notes keep their stars in the whole list" {
-  expect notes_after(["i", escape]).size == 8 and screen_after(["i", escape]).count("*") == 2
-  expect notes_after(["ic"]) == [4, 7] and screen_after(["ic"]).contains("*4 ")
+  expect notes_after(short_game, ["i", escape]).size == 8
+    and screen_after(short_game, ["i", escape]).count("*") == 2
+  expect notes_after(short_game, ["ic"]) == [4, 7]
+    and screen_after(short_game, ["ic"]).contains("*4 ")
 }
 
 test "a hint lasts until its possibility is crossed out" {
-  expect screen_after(["ii"]) == screen_after(["i"])
-  expect screen_after(["i\tx"]).contains("rule out Ada for the window crib")
-  expect notes_after(["ix"]).size == 8 and not screen_after(["ix"]).contains("rule out")
-  expect not screen_after(["i{right} "]).contains("rule out")
+  expect screen_after(short_game, ["ii"]) == screen_after(short_game, ["i"])
+  expect screen_after(short_game, ["i\tx"]).contains("rule out Ada for the window crib")
+  expect notes_after(short_game, ["ix"]).size == 8
+    and not screen_after(short_game, ["ix"]).contains("rule out")
+  expect not screen_after(short_game, ["i{right} "]).contains("rule out")
 }
 
 // Returns the words below the notes, on one line.
@@ -121,26 +127,24 @@ fn status_on(screen: Str) -> Text {
   status.words().list().join(" ")
 }
 
-fn restless_after(groups: [Str]) -> Frame { play(Game.deal(:restless, 1), groups) }
-
 const first_hint = "Notes 6, 12, 17, 20, 21, 22 and 23 rule out Ada for the early bottle."
 
 test "answering too soon covers a hint's words only until the next key" {
   unfinished = "Choose one name for each crib"
   keys = "a{down}"
-  expect status_on(restless_after([keys]).text()).starts_with(unfinished)
-  expect status_on(restless_after([keys, "iaa"]).text()).starts_with(unfinished)
+  expect status_on(screen_after(restless_1, [keys])).starts_with(unfinished)
+  expect status_on(screen_after(restless_1, [keys, "iaa"])).starts_with(unfinished)
 
-  browsed = restless_after([keys, "iaa", down])
-  expect ui.highlighted_text(browsed).lines()[1].starts_with("*12 ")
+  browsed = play(restless_1, [keys, "iaa", down])
+  expect selection_on(browsed).starts_with("*12 ")
   expect status_on(browsed.text()).starts_with(first_hint)
 
-  pencilling = restless_after([keys, "iaa", down, "aw"]).text()
+  pencilling = screen_after(restless_1, [keys, "iaa", down, "aw"])
   expect pencilling.contains("Pencil in") and status_on(pencilling).starts_with(first_hint)
 }
 
 test "so does a wrong answer, and a resize isn't a key" {
-  var game = Game.deal(:restless, 1), session = ui.Session.new((80, 24))
+  var game = copy restless_1, session = ui.Session.new((80, 24))
   hinted = keys_to_choose([:bo, :cleo, :ada, :ada]) + "i"
   session.send_keys(hinted + "a")
   expect status_on(render(edit session, edit game).text()).starts_with("Not quite")
@@ -150,7 +154,7 @@ test "so does a wrong answer, and a resize isn't a key" {
   session.send_keys(down)
   frame = render(edit session, edit game)
   expect status_on(frame.text()).starts_with(first_hint)
-  expect frame.runs() == play(Game.deal(:restless, 1), [hinted, down], (90, 30)).runs()
+  expect frame.runs() == play(restless_1, [hinted, down], (90, 30)).runs()
 }
 
 // Takes all eight hints, and reads each of them on screens of several widths.
@@ -190,57 +194,61 @@ test "a hint of 22 notes is said to its end" {
 }
 
 test "hints alone get a player to the morning" {
-  expect screen_after(["ix".repeat(8), "i"]).contains("Good morning!")
+  expect screen_after(short_game, ["ix".repeat(8), "i"]).contains("Good morning!")
 }
 
 // Returns the row under the cribs, without its spaces.
-fn names_after(groups: [Str]) -> Text { screen_after(groups).lines()[4].replace(" ", "") }
+fn names_after(game: Game, groups: [Str]) -> Text {
+  screen_after(game, groups).lines()[4].replace(" ", "")
+}
 
 test "a solved night shows the morning, and replays as the player goes back through the notes" {
   morning = "│Boinyellow││Cleoingreen││Adainblue││Bo│"
-  expect names_after([each("", "c", "\r"), right_answers, "a"]) == morning
-  expect names_after([right_answers, "a", up.repeat(7)])
+  expect names_after(short_game, [each("", "c", "\r"), right_answers, "a"]) == morning
+  expect names_after(short_game, [right_answers, "a", up.repeat(7)])
     == "│Adainred││Boinyellow││Cleoingreen││Bo│"
-  expect names_after([right_answers, "a\r", up.repeat(4)])
+  expect names_after(short_game, [right_answers, "a\r", up.repeat(4)])
     == "│Boinyellow││Adainred││Cleoingreen││Bo│"
-  expect names_after([right_answers, "acs"]) == morning
+  expect names_after(short_game, [right_answers, "acs"]) == morning
 }
 
 test "a solved night stays solved" {
-  expect screen_after([right_answers, "a", "x ia"]) == screen_after([right_answers, "a"])
+  expect screen_after(short_game, [right_answers, "a", "x ia"])
+    == screen_after(short_game, [right_answers, "a"])
 }
 
 test "the morning says who is still hungry, and counts each hint once" {
-  expect screen_after([right_answers, "a"]).contains("without a hint. Now Ada and Cleo would")
-  expect screen_after(["ii", right_answers, "a"]).contains("with 1 hint.")
-  expect screen_after(["iix".repeat(8), "a"]).contains("with 8 hints.")
+  expect screen_after(short_game, [right_answers, "a"])
+    .contains("without a hint. Now Ada and Cleo would")
+  expect screen_after(short_game, ["ii", right_answers, "a"]).contains("with 1 hint.")
+  expect screen_after(short_game, ["iix".repeat(8), "a"]).contains("with 8 hints.")
 }
 
 test "the hungry babies are the two who had no bottle, at every moment of the replay" {
-  screen = screen_after([right_answers, "a", up.repeat(each(0..8))])
+  screen = screen_after(short_game, [right_answers, "a", up.repeat(each(0..8))])
   expect screen.contains("Now Ada and Cleo would")
 }
 
 test "the help fits on the screen, and leaves the game as it was" {
-  expect screen_after(["?"]).contains("Ada, Bo and Cleo")
-    and screen_after(["?"]).contains("or quit.")
-  expect screen_after(["cx", down, "?", "x ", each(escape, "?", "\r")])
-    == screen_after(["cx", down])
+  expect screen_after(short_game, ["?"]).contains("Ada, Bo and Cleo")
+    and screen_after(short_game, ["?"]).contains("or quit.")
+  expect screen_after(short_game, ["cx", down, "?", "x ", each(escape, "?", "\r")])
+    == screen_after(short_game, ["cx", down])
 }
 
 test "n asks before it leaves a night" {
-  expect screen_after(["cxn"]).contains("Another night?")
-  expect screen_after(["cxn", "x ", escape]) == screen_after(["cx"])
+  expect screen_after(short_game, ["cxn"]).contains("Another night?")
+  expect screen_after(short_game, ["cxn", "x ", escape]) == screen_after(short_game, ["cx"])
 }
 
 test "another night starts afresh, at the level that's chosen" {
-  screen = screen_after(["cxi", "n3"])
+  screen = screen_after(short_game, ["cxi", "n3"])
   expect screen.contains("sleepless night") and screen.contains("Last night's 36 notes")
   expect not screen.contains("×") and not screen.contains("*")
 }
 
 test "the level and number in the title are enough to play a night again" {
-  var game = Game(:quiet, 1, short_puzzle()), session = ui.Session.new((80, 24))
+  var game = copy short_game, session = ui.Session.new((80, 24))
   level = each(Level.all)
   session.send_keys("n{Int(level) + 1}")
   title = render(edit session, edit game).text().lines()[0]
@@ -250,14 +258,14 @@ test "the level and number in the title are enough to play a night again" {
 }
 
 test "the night in the README is still restless night 1" {
-  screen = play(Game.deal(:restless, 1), [], (96, 40)).text()
+  screen = play(restless_1, [], (96, 40)).text()
   expect screen.contains(" 6 11:07 pm Mom The one in blue is Ada. I'd know that hiccup anywhere.")
   expect screen.contains("12  1:21 am Mom Changed the one in blue into red. Don't ask.")
   expect screen.contains("22  5:10 am Dad The one in red has gone sideways in the window crib.")
 }
 
 test "q quits from anywhere" {
-  var game = Game(:quiet, 1, short_puzzle()), session = ui.Session.new((80, 24))
+  var game = copy short_game, session = ui.Session.new((80, 24))
   session.send_keys(each("", "?", "n", "\r", "i", "{right_answers}a") + "q")
   _ = render(edit session, edit game)
   expect session.has_quit()
@@ -265,7 +273,7 @@ test "q quits from anywhere" {
 
 test "a narrow screen cuts nothing off" {
   keys = each("", "S", "{down}\r", "i", "n", "{right_answers}a")
-  screen = play(Game(:quiet, 1, short_puzzle()), [keys], (each(50, 64, 77, 78), 24)).text()
+  screen = play(short_game, [keys], (each(50, 64, 77, 78), 24)).text()
   expect screen.contains("Early bottle") and not screen.contains("…")
 }
 
@@ -275,7 +283,7 @@ test "no keys panic, on a screen of any size" (keys: List<u8>, columns: u8, rows
         .map(key => copy key)
       + [" ", "\t", "\r", "\x1b", right_answers]
   groups = keys.first_items(40).map(key => choices[key % choices.size])
-  frame = play(Game(:quiet, 1, short_puzzle()), groups, (Int(columns), Int(rows)))
+  frame = play(short_game, groups, (Int(columns), Int(rows)))
   expect columns < 50 or rows < 24 or frame.text().contains("Which Baby Was That")
 }
 
@@ -288,7 +296,7 @@ test "a hint's words show after any keys, unless the last one answered or was re
   choices: List<u8>,
 ) {
   set_time_limit(120s)
-  var game = Game(:quiet, 1, short_puzzle()), session = ui.Session.new((80, 24))
+  var game = copy short_game, session = ui.Session.new((80, 24))
   moves = every_move + ["a", "ia"]
   for choice in choices.first_items(40) {
     keys = moves[choice % moves.size]
@@ -316,7 +324,8 @@ test "a verdict outlasts the mouse and a paste, and with no hint any key but a m
     ("i", each("\x1b[<65;30;12M", "\x1b[<0;30;12M", "\x1b[200~z\x1b[201~")),
     (each("", "ix"), each(down, right, "z", "c", "\r", "w1", "??", escape)),
   )
-  expect status_on(screen_after([before, "a", after])).starts_with("Choose one name for each crib")
+  expect status_on(screen_after(short_game, [before, "a", after]))
+    .starts_with("Choose one name for each crib")
 }
 
 // Makes the same moves in both games, and returns each pair of screens until one game is solved.
@@ -429,7 +438,7 @@ test "a wrong answer costs nothing, and doesn't say which part is wrong" {
   answers = [each(Baby.all), each(Baby.all), each(Baby.all), each(Baby.all)]
   if answers == [Baby.bo, :cleo, :ada, :bo] { return }
   keys = keys_to_choose(answers)
-  (before, after) = (frame_after([keys]), frame_after([keys, "a"]))
+  (before, after) = (play(short_game, [keys]), play(short_game, [keys, "a"]))
 
   // Only the two rows of the status change.
   expect after.runs()[..21] == before.runs()[..21]
@@ -439,13 +448,13 @@ test "a wrong answer costs nothing, and doesn't say which part is wrong" {
 }
 
 test "the key line doesn't break between a and answer" {
-  expect play(Game(:quiet, 1, short_puzzle()), [], (50, 24)).text().contains("a answer")
+  expect play(short_game, [], (50, 24)).text().contains("a answer")
 }
 
 test "at any width, each key is on the same row as its word" {
   (keys, offered) = each(("", playing_keys), ("w", pencil_keys), ("{right_answers}a", solved_keys))
   for columns in 50..=100 {
-    screen = play(Game(:quiet, 1, short_puzzle()), [keys], (columns, 24)).text()
+    screen = play(short_game, [keys], (columns, 24)).text()
     for (key, action) in offered {
       gives_way = keys == "" and key == "Enter" and 78 <= columns < 88
       expect screen.contains(" {key} {action}") != gives_way
@@ -454,8 +463,8 @@ test "at any width, each key is on the same row as its word" {
 }
 
 test "at 80 by 24 the key line offers w" {
-  expect screen_after([]).lines()[23].contains("w pencil")
-  expect screen_after(["w"]).lines()[23].contains("w put away")
+  expect screen_after(short_game, []).lines()[23].contains("w pencil")
+  expect screen_after(short_game, ["w"]).lines()[23].contains("w put away")
 }
 
 test "the title has the whole of the night's number, however long it is" {
