@@ -4,8 +4,8 @@ import system { FakeEnv, FakeLog, FakeStdin, FakeStdout }
 import unix { FakeTerminal }
 import extra/tui { Dimension, Frame, Pane, Run }
 import ./screens {
-  down, end, escape, home, left, page_down, page_up, pencilled_on, right, selection_on, up,
-  words_of,
+  Columns, Rows, down, end, escape, home, left, page_down, page_up, pencilled_on, right,
+  selection_on, up, words_of,
 }
 
 with Env = FakeEnv.new(),
@@ -65,9 +65,10 @@ test "Esc and then q quits, even if they arrive together" {
 
 const leave_full_screen = "\x1b[?1049l"
 
-// Plays a night, with a second between the groups of keys, and returns the last screen.
-fn screen_after(groups: [Str]) -> Frame {
-  if Env.arguments.is_empty() { Env.arguments = ["--night", "1"] }
+// Runs main with these options, types the groups of keys a second apart, and quits. Returns the
+// last screen.
+fn run_program(options: Str, groups: [Str]) -> Frame {
+  Env.arguments = options.words().map(word => copy word)
   Stdout.out = []
   for at, keys in groups { Stdin.after(1s * (at + 1), keys) }
   Stdin.after(1s * (groups.size + 1), "q")
@@ -85,15 +86,15 @@ const some_keys: List<Text> =
 test "two keys do the same whether they arrive together or apart" {
   run_as_written()
   (start, first, second) = (each("p", "p\r"), each(some_keys), each(some_keys))
-  expect screen_after([start, first + second]).runs() == screen_after([start, first, second]).runs()
+  expect run_program("--night 1", [start, first + second]).runs()
+    == run_program("--night 1", [start, first, second]).runs()
 }
 
 test "Esc, P and a digit all count, even if they arrive together" {
   run_as_written()
-  Env.arguments = ["--level", "restless", "--night", "1"]
 
   // The last group is only a pause.
-  frame = screen_after(["w", "s", "\x1bP1", ""])
+  frame = run_program("--level restless --night 1", ["w", "s", "\x1bP1", ""])
   expect words_of(frame).contains("[s]leeper: any [h]our: any [p]arent: Dad")
   expect selection_on(frame).starts_with("1 ")
   expect pencilled_on(frame) == ["Ada in ?", "? in ?", "? in ?"]
@@ -107,8 +108,9 @@ const every_key: List<Text> = "c s h p C S H P x a i w n ?".words().map(key => c
   + [" ", "\t", "\r", escape, up, down, left, right, home, end, page_up, page_down]
 
 fn expect_same_together(keys: [Str]) {
-  Env.arguments = ["--level", "restless", "--night", "1"]
-  expect screen_after(["ws", keys.join(""), ""]).runs() == screen_after(["ws"] + keys + [""]).runs()
+  night = "--level restless --night 1"
+  expect run_program(night, ["ws", keys.join(""), ""]).runs()
+    == run_program(night, ["ws"] + keys + [""]).runs()
 }
 
 test "Esc and any two keys do the same whether they arrive together or apart" {
@@ -141,11 +143,11 @@ test "a terminal's reply is no key, even if it comes in two parts or loses its e
     "1;2|4142\x1b\\",
   )
   refused = "w3\t3"
-  before = screen_after([refused])
+  before = run_program("--night 1", [refused])
   split = each(1..=reply.size)
   Stdin.after(1500ms, "\x1bP{reply[..split]}")
   Stdin.after(2300ms, reply[split..])
-  expect screen_after([refused, "", ""]).runs() == before.runs()
+  expect run_program("--night 1", [refused, "", ""]).runs() == before.runs()
 }
 
 fn resize_after(time: Duration, columns: Int, rows: Int) {
@@ -156,26 +158,26 @@ fn resize_after(time: Duration, columns: Int, rows: Int) {
 test "a window that's too small says so" {
   run_as_written()
   (Terminal.columns, Terminal.rows) = each((80, 11), (30, 8), (80, 15), (49, 24))
-  expect words_of(screen_after([]))
+  expect words_of(run_program("--night 1", []))
     == "Please make this window at least 50 by 16, or press q to quit."
 }
 
 test "keys do nothing while the window is too small, and then the game is back as it was" {
   run_as_written()
-  Env.arguments = ["--level", "restless", "--night", "1"]
-  before = screen_after(["xs\r"])
+  night = "--level restless --night 1"
+  before = run_program(night, ["xs\r"])
   resize_after(1500ms, 80, 15)
   resize_after(5500ms, 49, 24)
   resize_after(5700ms, 80, 24)
-  expect screen_after(["xs\r", "x", "i", "n", escape]).runs() == before.runs()
+  expect run_program(night, ["xs\r", "x", "i", "n", escape]).runs() == before.runs()
 }
 
 test "the least screen has the pencil beside a hint of 22 notes, and a smaller one can't write" {
   run_as_written()
-  Env.arguments = ["--level", "sleepless", "--night", "16155"]
+  night = "--level sleepless --night 16155"
   (Terminal.columns, Terminal.rows) = (50, 16)
   opening = "ix".repeat(5) + "iw"
-  frame = screen_after([opening])
+  frame = run_program(night, [opening])
   expect pencilled_on(frame) == ["? in ?", "? in ?", "? in ?"]
   for part in [
     "Notes 1, 5, 7, 8, 10, 11, 12, 14, 15, 16, 17, 18, 22, 25, 26, 27, 28, 29, 30, 33, 34 and 35 rule out Cleo for the early bottle. When you see why, cross Cleo out.",
@@ -190,11 +192,9 @@ test "the least screen has the pencil beside a hint of 22 notes, and a smaller o
 
   resize_after(2500ms, 49, 16)
   resize_after(3500ms, 50, 16)
-  expect pencilled_on(screen_after([opening, "1", "2"])) == ["Ada in ?", "? in ?", "? in ?"]
+  expect pencilled_on(run_program(night, [opening, "1", "2"])) == ["Ada in ?", "? in ?", "? in ?"]
 }
 
-type Columns = Int where 50 <= it <= 100
-type Rows = Int where 16 <= it <= 30
 type FewColumns = Int where 1 <= it < 50
 type FewRows = Int where 1 <= it < 16
 type TooSmall = narrow(FewColumns, Rows) | short(Columns, FewRows) | tiny(FewColumns, FewRows)
@@ -218,7 +218,7 @@ test "a window that's too small has just the message, as far as it fits" (small:
   run_as_written()
   (Terminal.columns, Terminal.rows) = small.size()
   message = "Please make this window at least 50 by 16, or press q to quit."
-  shown = words_of(screen_after(["?"]))
+  shown = words_of(run_program("--night 1", ["?"]))
   if tui.wrap([Run { text: message }], Size(Terminal.columns)).size <= Terminal.rows {
     expect shown.replace(" ", "") == message.replace(" ", "")
   } else {
@@ -235,17 +235,17 @@ test "after any spell in a window that's too small, the screen is exactly as it 
 ) {
   set_time_limit(120s)
   run_as_written()
-  Env.arguments = ["--level", "sleepless", "--night", "1"]
+  night = "--level sleepless --night 1"
   (Terminal.columns, Terminal.rows) = (columns, rows)
 
   // The list, the help or an open note has been scrolled to begin with, or the pencil has refused.
   scrolled = each(down.repeat(25) + up, "?{page_down}", "{down}\r{page_down}", "w{end}4\t4")
   keys = scrolled + keys_from(some_keys + sized_keys, earlier)
-  before = screen_after([keys])
+  before = run_program(night, [keys])
 
   resize_after(1500ms, small.size().0, small.size().1)
   resize_after(2500ms, columns, rows)
-  expect screen_after([keys, keys_from(some_keys + sized_keys + ["1"], meanwhile)]).runs()
+  expect run_program(night, [keys, keys_from(some_keys + sized_keys + ["1"], meanwhile)]).runs()
     == before.runs()
 }
 
@@ -258,7 +258,7 @@ test "the same keys play the same game, however the window is resized between th
   // This has room for all the notes, so it doesn't matter where the list was scrolled to.
   (Terminal.columns, Terminal.rows) = (80, 40)
   groups = turns.first_items(4).map(turn => keys_from(some_keys, turn.0))
-  unresized = screen_after(groups)
+  unresized = run_program("--night 1", groups)
 
   for at, (_, columns, rows, small) in turns.first_items(4) {
     resize_after(1s * at + 300ms, small.size().0, small.size().1)
@@ -266,7 +266,7 @@ test "the same keys play the same game, however the window is resized between th
   }
 
   resize_after(1s * groups.size + 500ms, 80, 40)
-  expect screen_after(groups).runs() == unresized.runs()
+  expect run_program("--night 1", groups).runs() == unresized.runs()
 }
 
 // Returns what's printed once the game's screen has been left, as a terminal would show it.
@@ -280,26 +280,24 @@ fn left_on_terminal() -> Text {
 test "q says how to play the night again" {
   run_as_written()
   (Terminal.columns, Terminal.rows) = each((80, 24), (30, 8))
-  Env.arguments = ["--level", "restless", "--night", "1"]
-  _ = screen_after([])
+  _ = run_program("--level restless --night 1", [])
   expect left_on_terminal() == "To play this night again: --level restless --night 1"
   expect Stdout.out.ends_with("--night 1\n") and Terminal.mode is :normal
 }
 
 test "wherever q is pressed, its line has the options that deal the night in the title" {
   run_as_written()
-  Env.arguments = ["--level", each(Level.all).name]
+  first_level = each(Level.all)
   new_night = each("", "n1", "n3", "n2n3")
-  title =
-    screen_after([new_night, each("", "x?", "n", "\r", "ix".repeat(8) + "a")]).text().lines()[0]
+  keys = [new_night, each("", "x?", "n", "\r", "ix".repeat(8) + "a")]
+  title = run_program("--level {first_level.name}", keys).text().lines()[0]
   (_, some(options)) =
     left_on_terminal().cut_text("To play this night again: ") else panic("there's no such line")
   ["--level", level, "--night", number] = options.words().list() else panic("it says {options}")
   expect title.ends_with(" {level} night {number}")
   if new_night.ends_with("3") { expect level == "sleepless" }
 
-  Env.arguments = options.words().map(word => copy word)
-  expect screen_after([]).text().lines()[0] == title
+  expect run_program(options, []).text().lines()[0] == title
 }
 
 test "Ctrl-C and signals print nothing" {

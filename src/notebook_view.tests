@@ -5,8 +5,8 @@ import ./nursery { Baby }
 import ./puzzle { Puzzle, Question }
 import ./samples { game_with_moves, history_of, notes_of, restless_1, short_night }
 import ./screens {
-  down, end, escape, home, notes_on, page_down, page_up, pencilled_on, play, render, right_answers,
-  up, words_of,
+  Columns, down, end, escape, home, notes_on, page_down, page_up, pencilled_on, play, render,
+  right_answers, up, words_of,
 }
 
 // A note as it should read on the screen.
@@ -87,8 +87,6 @@ test "Home and End open the first and last notes of the night, whatever the list
   expect notes_on(play(restless_1, ["s\r", page_down, end, home, escape]).text()) == [12, 22]
 }
 
-type Columns = Int where 50 <= it <= 100
-
 test "an open note says to press Page Down just when part of a neighbor is out of sight" (
   level: Level,
   number: Size,
@@ -103,11 +101,14 @@ test "an open note says to press Page Down just when part of a neighbor is out o
   }
 }
 
+// The heights up to the usual one, where the layout is likeliest to be short of room.
+type CrampedRows = Int where 16 <= it <= 24
+
 test "Home and End open the night's ends from any note, at any size, and the paging keys stay" (
   level: Level,
   steps: u8,
   columns: Columns,
-  rows: Rows,
+  rows: CrampedRows,
 ) {
   set_time_limit(120s)
   var game = Game.deal(level, 1), session = ui.Session.new((columns, rows))
@@ -290,8 +291,7 @@ test "every note is whole on the least screen, beside a long hint or the morning
   expect_each_note_whole(game, (50, 16))
 }
 
-type Rows = Int where 16 <= it <= 24
-type Step = press(u8) | resize(Columns, Rows)
+type Step = press(u8) | resize(Columns, CrampedRows)
 
 const list_keys: List<Text> = "c s h p i ix a w w35 8".words().map(key => copy key) + [
   " ",

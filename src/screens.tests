@@ -15,6 +15,10 @@ pub const end = "\x1b[F"
 pub const page_up = "\x1b[5~"
 pub const page_down = "\x1b[6~"
 
+// The sizes to draw a window from. They start at the least that the game is shown in.
+pub type Columns = Int where 50 <= it <= 100
+pub type Rows = Int where 16 <= it <= 30
+
 pub fn render(edit session: ui.Session, edit game: Game) -> Frame {
   session.render((edit provider) => with ui.View = edit provider { view.show(edit game) })
 }
