@@ -3,9 +3,10 @@ import sockets { FakeSignals }
 import system { FakeEnv, FakeLog, FakeStdin, FakeStdout }
 import unix { FakeTerminal }
 import extra/tui { Dimension, Frame, Pane, Run }
+import ./samples { long_hint_game }
 import ./screens {
-  Columns, Rows, down, end, escape, home, left, page_down, page_up, pencilled_on, right,
-  selection_on, up, words_of,
+  Columns, Rows, ask_for_long_hint, click, ctrl_c, down, end, escape, follow_hints, home, keys_in,
+  left, page_down, page_up, pencilled_on, right, selection_on, up, wheel_down, words_of,
 }
 
 with Env = FakeEnv.new(),
@@ -26,7 +27,7 @@ test "q quits, and the terminal is put back" {
 test "Ctrl-C isn't a success" {
   run_as_written()
   (Terminal.columns, Terminal.rows) = each((80, 24), (30, 8))
-  Stdin.after(1s, "\x03")
+  Stdin.after(1s, ctrl_c)
   expect main() == 130
 }
 
@@ -59,7 +60,7 @@ test "Esc and then q quits, even if they arrive together" {
   run_as_written()
   Stdin.after(1s, "\r")
   Stdin.after(2s, "\x1bq")
-  Stdin.after(3s, "\x03")  // This ends the program if the q was lost.
+  Stdin.after(3s, ctrl_c)  // This ends the program if the q was lost.
   expect main() == 0
 }
 
@@ -79,13 +80,15 @@ fn run_program(options: Str, groups: [Str]) -> Frame {
   pane.frame(0)
 }
 
-const some_keys: List<Text> =
-  "c S x a i ? n w 4".words().map(key => copy key) + [" ", "\t", "\r", escape, down, right, end]
+// One key of each kind, so that a test can try every pair. Each plays the same at any size, and
+// none can follow n to deal a random night.
+const sample_keys: List<Text> =
+  keys_in("c S x a i ? n w 4") + [" ", "\t", "\r", escape, down, right, end]
 
 // tmux and slow links pass on in one piece what was typed a key at a time.
 test "two keys do the same whether they arrive together or apart" {
   run_as_written()
-  (start, first, second) = (each("p", "p\r"), each(some_keys), each(some_keys))
+  (start, first, second) = (each("p", "p\r"), each(sample_keys), each(sample_keys))
   expect run_program("--night 1", [start, first + second]).runs()
     == run_program("--night 1", [start, first, second]).runs()
 }
@@ -102,8 +105,8 @@ test "Esc, P and a digit all count, even if they arrive together" {
 
 const digits: List<Text> = List.filled_by(10, digit => "{digit}")
 
-// All the keys that the help names.
-const every_key: List<Text> = "c s h p C S H P x a i w n ?".words().map(key => copy key)
+// All the keys that the helps name, and the other digits, but not q, which would end the run.
+const every_key_but_q: List<Text> = keys_in("c s h p C S H P x a i w n ?")
   + digits
   + [" ", "\t", "\r", escape, up, down, left, right, home, end, page_up, page_down]
 
@@ -118,20 +121,30 @@ test "Esc and any two keys do the same whether they arrive together or apart" {
   run_as_written()
 
   // n and a digit would deal a random night.
-  expect_same_together([escape, each(every_key.filter(key => key != "n")), each(every_key)])
+  expect_same_together([
+    escape,
+    each(every_key_but_q.filter(key => key != "n")),
+    each(every_key_but_q),
+  ])
 }
 
 test "so do Esc, P, a digit and whatever comes next" {
   set_time_limit(120s)
   run_as_written()
-  expect_same_together([escape, "P", each("1", "5", "0"), each(every_key + ["z", ".", "é"]), "7"])
+  expect_same_together([
+    escape,
+    "P",
+    each("1", "5", "0"),
+    each(every_key_but_q + ["z", ".", "é"]),
+    "7",
+  ])
 }
 
 test "Esc, P, a digit and q quit, even in a window that's too small" {
   run_as_written()
   (Terminal.columns, Terminal.rows) = each((80, 24), (30, 8))
   Stdin.after(1s, "\x1bP{each(digits)}qn3")  // After q, it's too late for another night.
-  Stdin.after(3s, "\x03")                    // This ends the program if the q was lost.
+  Stdin.after(3s, ctrl_c)                    // This ends the program if the q was lost.
   expect main() == 0 and left_on_terminal().contains("--level quiet")
 }
 
@@ -174,9 +187,9 @@ test "keys do nothing while the window is too small, and then the game is back a
 
 test "the least screen has the pencil beside a hint of 22 notes, and a smaller one can't write" {
   run_as_written()
-  night = "--level sleepless --night 16155"
+  night = "--level {long_hint_game.level.name} --night {long_hint_game.number}"
   (Terminal.columns, Terminal.rows) = (50, 16)
-  opening = "ix".repeat(5) + "iw"
+  opening = ask_for_long_hint + "w"
   frame = run_program(night, [opening])
   expect pencilled_on(frame) == ["? in ?", "? in ?", "? in ?"]
   for part in [
@@ -211,8 +224,8 @@ fn keys_from(keys: [Text], choices: [u8]) -> Text {
   choices.first_items(12).map(choice => keys[choice % keys.size]).join("")
 }
 
-// What these do depends on the size: Page Down, the wheel and a click.
-const sized_keys: List<Text> = [page_down, "\x1b[<65;30;12M", "\x1b[<0;30;12M"]
+// What these do depends on the size, so they can't be among the sample keys.
+const sized_keys: List<Text> = [page_down, wheel_down(row: 12), click(row: 12)]
 
 test "a window that's too small has just the message, as far as it fits" (small: TooSmall) {
   run_as_written()
@@ -240,12 +253,12 @@ test "after any spell in a window that's too small, the screen is exactly as it 
 
   // The list, the help or an open note has been scrolled to begin with, or the pencil has refused.
   scrolled = each(down.repeat(25) + up, "?{page_down}", "{down}\r{page_down}", "w{end}4\t4")
-  keys = scrolled + keys_from(some_keys + sized_keys, earlier)
+  keys = scrolled + keys_from(sample_keys + sized_keys, earlier)
   before = run_program(night, [keys])
 
   resize_after(1500ms, small.size().0, small.size().1)
   resize_after(2500ms, columns, rows)
-  expect run_program(night, [keys, keys_from(some_keys + sized_keys + ["1"], meanwhile)]).runs()
+  expect run_program(night, [keys, keys_from(sample_keys + sized_keys + ["1"], meanwhile)]).runs()
     == before.runs()
 }
 
@@ -257,7 +270,7 @@ test "the same keys play the same game, however the window is resized between th
 
   // This has room for all the notes, so it doesn't matter where the list was scrolled to.
   (Terminal.columns, Terminal.rows) = (80, 40)
-  groups = turns.first_items(4).map(turn => keys_from(some_keys, turn.0))
+  groups = turns.first_items(4).map(turn => keys_from(sample_keys, turn.0))
   unresized = run_program("--night 1", groups)
 
   for at, (_, columns, rows, small) in turns.first_items(4) {
@@ -289,7 +302,7 @@ test "wherever q is pressed, its line has the options that deal the night in the
   run_as_written()
   first_level = each(Level.all)
   new_night = each("", "n1", "n3", "n2n3")
-  keys = [new_night, each("", "x?", "n", "\r", "ix".repeat(8) + "a")]
+  keys = [new_night, each("", "x?", "n", "\r", follow_hints(8) + "a")]
   title = run_program("--level {first_level.name}", keys).text().lines()[0]
   (_, some(options)) =
     left_on_terminal().cut_text("To play this night again: ") else panic("there's no such line")
@@ -304,7 +317,7 @@ test "Ctrl-C and signals print nothing" {
   run_as_written()
   (Terminal.columns, Terminal.rows) = each((80, 24), (30, 8))
   match each<unix.SignalKind?>(none, :term, :int, :hup) {
-    none => Stdin.after(1s, "\x03")
+    none => Stdin.after(1s, ctrl_c)
     some(signal) => Signals.after(1s, signal)
   }
 

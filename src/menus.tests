@@ -48,8 +48,9 @@ test "Space and x do what the help says, whatever has been crossed out or chosen
   }
 }
 
-// Each key's name in the help, and whether it goes to a later note.
-const browsing_keys: List<(Text, Text, Bool)> = [
+// The keys on the help's first row: each one's name there, its bytes, and whether it goes to a
+// later note.
+const keys_through_the_notes: List<(Text, Text, Bool)> = [
   ("↑", up, false),
   ("↓", down, true),
   ("Home", home, false),
@@ -60,7 +61,7 @@ const browsing_keys: List<(Text, Text, Bool)> = [
 
 test "a key moves through the notes, open or not, unless the help says that it scrolls" {
   (arrows, action) = keys[0]
-  (name, key, goes_later) = each(browsing_keys)
+  (name, key, goes_later) = each(keys_through_the_notes)
   sentence = "{arrows} {action}".split_text(". ")
       .first_where(each => each.split_in(ascii_set(" ,.")).has(name))
     else panic("{name} has no help")

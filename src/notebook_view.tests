@@ -3,10 +3,10 @@ import ./dealer { Level }
 import ./events { Event, Sign }
 import ./nursery { Baby }
 import ./puzzle { Puzzle, Question }
-import ./samples { game_with_moves, history_of, notes_of, restless_1, short_night }
+import ./samples { game_with_moves, history_of, long_hint_game, notes_of, restless_1, short_night }
 import ./screens {
-  Columns, down, end, escape, home, notes_on, page_down, page_up, pencilled_on, play, render,
-  right_answers, up, words_of,
+  Columns, ask_for_long_hint, click, down, end, escape, follow_hints, home, keys_in, notes_on,
+  page_down, page_up, pencilled_on, play, render, right_answers, up, wheel_up, words_of,
 }
 
 // A note as it should read on the screen.
@@ -193,8 +193,7 @@ test "the list has just the notes that read as the filter bar says" (
 }
 
 test "the least screen has the marks, a hint of 22 notes, and the whole of the selected note" {
-  game = Game.deal(:sleepless, 16155)
-  frame = play(game, ["ix".repeat(5), "i"], (50, 16))
+  frame = play(long_hint_game, [ask_for_long_hint], (50, 16))
   expect panel_text(frame).contains("Spit-up. Changed the door-crib baby into red.")
   expect words_of(frame).contains("When you see why, cross Cleo out.")
   expect frame.text().lines().count(row => row.contains("Ada") and row.contains("Bo")) >= 4
@@ -284,16 +283,17 @@ test "the pencil and the longest notes are whole there too, with or without a re
 }
 
 test "every note is whole on the least screen, beside a long hint or the morning's greeting" {
-  var game = Game.deal(:sleepless, 16155), session = ui.Session.new((50, 16))
-  hinted = "ix".repeat(5) + "i"
-  session.send_keys(each("", hinted + escape, hinted + "w35" + escape, "ix".repeat(8) + "a"))
+  var game = copy long_hint_game, session = ui.Session.new((50, 16))
+  session.send_keys(each("", ask_for_long_hint + each("", "w35") + escape, follow_hints(8) + "a"))
   _ = render(edit session, edit game)
   expect_each_note_whole(game, (50, 16))
 }
 
 type Step = press(u8) | resize(Columns, CrampedRows)
 
-const list_keys: List<Text> = "c s h p i ix a w w35 8".words().map(key => copy key) + [
+// Each of these ends with the list in sight, as `expect_nothing_cut` needs. So none opens a menu,
+// and Enter comes twice.
+const keys_back_to_the_list: List<Text> = keys_in("c s h p i ix a w w35 8") + [
   " ",
   up,
   down,
@@ -303,8 +303,8 @@ const list_keys: List<Text> = "c s h p i ix a w w35 8".words().map(key => copy k
   escape,
   "\r\r",
   "\t3",
-  "\x1b[<64;30;9M",
-  "\x1b[<0;30;9M",
+  wheel_up(row: 9),
+  click(row: 9),
 ]
 
 test "the selected note, the marks and the hint are whole after any keys and any resizing" (
@@ -316,7 +316,7 @@ test "the selected note, the marks and the hint are whole after any keys and any
   var game = Game.deal(level, number), session = ui.Session.new((50, 16))
   for step in steps.first_items(30) {
     match step {
-      :press(key) => session.send_keys(list_keys[key % list_keys.size])
+      :press(key) => session.send_keys(keys_back_to_the_list[key % keys_back_to_the_list.size])
       :resize(columns, rows) => session.resize((columns, rows))
     }
 
@@ -330,8 +330,8 @@ test "the selected note, the marks and the hint are whole after any keys and any
 test "the selected note stays whole when the list is squeezed around it" {
   set_time_limit(120s)
   (from, to) = each(((80, 24), (50, 16)), ((50, 24), (50, 17)), ((96, 16), (78, 16)))
-  var game = Game.deal(:sleepless, 16155), session = ui.Session.new(from)
-  session.send_keys(each("", "ix".repeat(5) + "i" + escape), uses_alt: false)
+  var game = copy long_hint_game, session = ui.Session.new(from)
+  session.send_keys(each("", ask_for_long_hint + escape), uses_alt: false)
   for keys in List.filled(36, down) + List.filled(36, up) {
     session.resize(from)
     session.send_keys(keys)

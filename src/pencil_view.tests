@@ -2,8 +2,8 @@
 import extra/tui { Frame }
 import ./samples { restless_1 }
 import ./screens {
-  cursor_on, down, escape, home, left, notes_on, page_down, pencilled_on, play, render, right,
-  right_answers, screen_after, selection_on, up, words_of,
+  ctrl_a, cursor_on, down, escape, home, keys_in, left, notes_on, page_down, pencilled_on, play,
+  render, right, right_answers, screen_after, selection_on, up, wheel_down, words_of,
 }
 
 const blank = "? in ?"
@@ -93,14 +93,15 @@ test "Esc stays at the note that I've just pencilled at, but not at one that nar
   expect pencilled_on(play(restless_1, [written, "ssssh2", escape])) == ["Bo in ?", blank, blank]
 }
 
-const browsing_keys: List<Text> =
-  "c s h p C S H iw".words().map(key => copy key) + ["\r", "\t", down, escape]
+// The ways to come to a note: by narrowing, a hint, opening, moving or widening. Tab changes the
+// crib. Each leaves the pencil out.
+const ways_to_a_note: List<Text> = keys_in("c s h p C S H iw") + ["\r", "\t", down, escape]
 
 // The cribs have entries to begin with, so that a digit may write, replace, rub out or be refused.
 test "however I came to a note, writing there keeps my place, and a refusal doesn't" {
   set_time_limit(120s)
   var game = copy restless_1, session = ui.Session.new((80, 24))
-  for keys in ["w{note(9)}35{right}1", each(browsing_keys), each(browsing_keys)] {
+  for keys in ["w{note(9)}35{right}1", each(ways_to_a_note), each(ways_to_a_note)] {
     session.send_keys(keys)
   }
 
@@ -227,7 +228,7 @@ test "a crib can't have two colors" {
 }
 
 test "after any key a refusal is gone, and has left no trace" {
-  key = each(" ", "x", "z", "9", "1", "w", "a", "i", "?", "n", "c", "\r", "\t", "\x01", escape, up)
+  key = each(" ", "x", "z", "9", "1", "w", "a", "i", "?", "n", "c", "\r", "\t", ctrl_a, escape, up)
   size = each((80, 24), (50, 16))
   expect play(restless_1, [cleo_twice, key], size).runs()
     == play(restless_1, [cleo_twice.trim_suffix("3"), key], size).runs()
@@ -240,8 +241,7 @@ test "a key that puts one refusal away can bring another" {
 }
 
 test "a refusal stays when the mouse moves the list" {
-  wheel = "\x1b[<65;30;12M"
-  expect refusal_after([cleo_twice, wheel]) == refusal_after([cleo_twice])
+  expect refusal_after([cleo_twice, wheel_down(row: 12)]) == refusal_after([cleo_twice])
 }
 
 test "a refusal covers a hint's words for one key, and moves nothing else" {

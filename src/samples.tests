@@ -59,6 +59,9 @@ pub const short_game = Game(:quiet, 1, short_puzzle())
 // A night that a player could be dealt. Its four answers happen to be the short night's.
 pub const restless_1 = Game.deal(:restless, 1)
 
+// A night that a player could be dealt, whose sixth hint has 22 notes.
+pub const long_hint_game = Game.deal(:sleepless, 16155)
+
 // Each hint about this night needs all of its moves, and no note is longer than theirs.
 pub fn game_with_moves(count: Size) -> Game {
   events = [Event.recognized(:in_crib(:window), :ada), :recognized(:in_crib(:middle), :bo)]

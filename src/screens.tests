@@ -14,6 +14,18 @@ pub const home = "\x1b[H"
 pub const end = "\x1b[F"
 pub const page_up = "\x1b[5~"
 pub const page_down = "\x1b[6~"
+pub const ctrl_a = "\x01"  // The game has no use for this one.
+pub const ctrl_c = "\x03"
+
+// What a terminal sends for the mouse, at column 30 of this row.
+pub fn click(row: Size) -> Text { "\x1b[<0;30;{row}M" }
+pub fn wheel_up(row: Size) -> Text { "\x1b[<64;30;{row}M" }
+pub fn wheel_down(row: Size) -> Text { "\x1b[<65;30;{row}M" }
+
+pub fn paste(text: Str) -> Text { "\x1b[200~{text}\x1b[201~" }
+
+// Makes a list of the keys, or groups of keys, that are written with spaces between them.
+pub fn keys_in(spaced: Str) -> List<Text> { spaced.words().map(keys => copy keys) }
 
 // The sizes to draw a window from. They start at the least that the game is shown in.
 pub type Columns = Int where 50 <= it <= 100
@@ -57,6 +69,12 @@ pub fn keys_to_choose(answers: [Baby]) -> Text {
 
 // These are right for both `short_game` and `restless_1`.
 pub const right_answers = keys_to_choose([:bo, :cleo, :ada, :bo])
+
+// Takes a hint and crosses its name out, this many times. Eight leave just the true answers.
+pub fn follow_hints(count: Size) -> Text { "ix".repeat(count) }
+
+// On `long_hint_game`, these keys bring up its hint of 22 notes.
+pub const ask_for_long_hint = follow_hints(5) + "i"
 
 // Returns what each crib reads while the pencil is out, from the window to the door.
 pub fn pencilled_on(frame: Frame) -> List<Text> {

@@ -4,12 +4,13 @@ import ./events { Event }
 import ./nursery { Crib, Nursery }
 import ./puzzle { Puzzle }
 import ./samples {
-  bedtime, game_with_moves, history_from, history_of, notes_of, nursery_of, restless_1, short_game,
-  short_night, short_puzzle,
+  bedtime, game_with_moves, history_from, history_of, long_hint_game, notes_of, nursery_of,
+  restless_1, short_game, short_night, short_puzzle,
 }
 import ./screens {
-  cursor_on, down, end, escape, keys_to_choose, left, notes_on, page_down, pencilled_on, play,
-  render, right, right_answers, screen_after, selection_on, up,
+  ask_for_long_hint, click, ctrl_a, cursor_on, down, end, escape, follow_hints, keys_in,
+  keys_to_choose, left, notes_on, page_down, paste, pencilled_on, play, render, right,
+  right_answers, screen_after, selection_on, up, wheel_down,
 }
 
 test "the screen shows the cribs, and each note with its time and its writer" {
@@ -189,12 +190,12 @@ test "the screen says the whole of a hint of any length" {
 }
 
 test "a hint of 22 notes is said to its end" {
-  screen = play(Game.deal(:sleepless, 16155), ["ix".repeat(5), "i"]).text()
+  screen = screen_after(long_hint_game, [ask_for_long_hint])
   expect status_on(screen).contains("When you see why, cross Cleo out.")
 }
 
 test "hints alone get a player to the morning" {
-  expect screen_after(short_game, ["ix".repeat(8), "i"]).contains("Good morning!")
+  expect screen_after(short_game, [follow_hints(8), "i"]).contains("Good morning!")
 }
 
 // Returns the row under the cribs, without its spaces.
@@ -277,19 +278,20 @@ test "a narrow screen cuts nothing off" {
   expect screen.contains("Early bottle") and not screen.contains("…")
 }
 
+// These reach every page, even the menus and a random night, since a test for panics needn't know
+// which game it's in.
+const keys_to_every_page: List<Text> = keys_in("c s h p C H x a i n w 2 4 ?")
+  + [up, down, right, left, end, page_down, " ", "\t", "\r", escape, right_answers]
+
 test "no keys panic, on a screen of any size" (keys: List<u8>, columns: u8, rows: u8) {
-  choices: List<Text> =
-    "c s h p C H x a i n w 2 4 ? \x1b[A \x1b[B \x1b[C \x1b[D \x1b[F \x1b[6~".words()
-        .map(key => copy key)
-      + [" ", "\t", "\r", "\x1b", right_answers]
-  groups = keys.first_items(40).map(key => choices[key % choices.size])
+  groups = keys.first_items(40).map(key => keys_to_every_page[key % keys_to_every_page.size])
   frame = play(short_game, groups, (Int(columns), Int(rows)))
   expect columns < 50 or rows < 24 or frame.text().contains("Which Baby Was That")
 }
 
-// The keys that play the game, and two runs of keys that fill the sheet in.
-const every_move: List<Text> = "c s h p C S H P x a i w 1 2 3 4 5 6 7 8".words()
-    .map(key => copy key)
+// The keys that play one night, and two runs of keys that fill the sheet in. None opens a menu, so
+// the status is always in sight and the night stays the same.
+const moves_within_a_night: List<Text> = keys_in("c s h p C S H P x a i w 1 2 3 4 5 6 7 8")
   + [" ", "\t", "\r", escape, up, down, left, right, end, right_answers, " \t \t \t \t"]
 
 test "a hint's words show after any keys, unless the last one answered or was refused" (
@@ -297,7 +299,7 @@ test "a hint's words show after any keys, unless the last one answered or was re
 ) {
   set_time_limit(120s)
   var game = copy short_game, session = ui.Session.new((80, 24))
-  moves = every_move + ["a", "ia"]
+  moves = moves_within_a_night + ["a", "ia"]
   for choice in choices.first_items(40) {
     keys = moves[choice % moves.size]
     session.send_keys(keys)
@@ -309,19 +311,20 @@ test "a hint's words show after any keys, unless the last one answered or was re
 }
 
 // A hint of five rows squeezes the notes on the least screen, so that an open one has to scroll.
-const long_hint = game_with_moves(33)
+const longest_hint_game = game_with_moves(33)
 
 test "after any key a verdict over a hint is gone, and has left no trace" {
   set_time_limit(120s)
   before = each("", " \t \t \t \t") + "i" + each(end + up, "\r{page_down}")
-  (key, size) = (each(every_move + ["z", "?", "n", "\x01", page_down]), each((80, 24), (50, 16)))
-  expect play(long_hint, [before, "a", key], size).runs()
-    == play(long_hint, [before, key], size).runs()
+  (key, size) =
+    (each(moves_within_a_night + ["z", "?", "n", ctrl_a, page_down]), each((80, 24), (50, 16)))
+  expect play(longest_hint_game, [before, "a", key], size).runs()
+    == play(longest_hint_game, [before, key], size).runs()
 }
 
 test "a verdict outlasts the mouse and a paste, and with no hint any key but a mark" {
   (before, after) = each(
-    ("i", each("\x1b[<65;30;12M", "\x1b[<0;30;12M", "\x1b[200~z\x1b[201~")),
+    ("i", each(wheel_down(row: 12), click(row: 12), paste("z"))),
     (each("", "ix"), each(down, right, "z", "c", "\r", "w1", "??", escape)),
   )
   expect status_on(screen_after(short_game, [before, "a", after]))
@@ -364,7 +367,8 @@ test "an unsolved night looks the same whatever really happened" (
   start = nursery_of([:ada, :bo, :cleo], [:red, :purple, :yellow], :bo)
   not_swapped = [start] + history_from(start, short_night)
 
-  moves = choices.first_items(40).map(choice => every_move[choice % every_move.size])
+  moves =
+    choices.first_items(40).map(choice => moves_within_a_night[choice % moves_within_a_night.size])
   size = (if is_narrow { 50 } else { 80 }, 24)
   for (one, other) in side_by_side(
     game_of(events, swapped),
@@ -397,7 +401,7 @@ test "without a hint, only the notes' words tell one set of answers from another
   set_time_limit(120s)
 
   (first, second) = games_with_other_answers()
-  allowed = every_move.filter(keys => keys != "i")
+  allowed = moves_within_a_night.filter(keys => keys != "i")
 
   // The sheet may start out right for just the first night, which mustn't show before `a`.
   moves = [each("", right_answers)]
@@ -413,9 +417,7 @@ test "the pencil treats a right entry just as it does a wrong one" {
   (first, second) = games_with_other_answers()
   var moves: List<Text> = ["w"]
   for _ in short_night {
-    for _ in Crib.all {
-      moves += "1 2 3 4 5 6 7 8".words().map(key => copy key) + [right]
-    }
+    for _ in Crib.all { moves += keys_in("1 2 3 4 5 6 7 8") + [right] }
 
     moves.push(down)
   }
