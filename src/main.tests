@@ -6,7 +6,7 @@ import extra/tui { Dimension, Frame, Pane, Run }
 import ./samples { long_hint_game }
 import ./screens {
   Columns, Rows, ask_for_long_hint, click, ctrl_c, down, end, escape, follow_hints, home, keys_in,
-  left, page_down, page_up, pencilled_on, right, selection_on, up, wheel_down, words_of,
+  left, page_down, page_up, pencilled_on, right, selection_on, status_on, up, wheel_down, words_of,
 }
 
 with Env = FakeEnv.new(),
@@ -183,6 +183,18 @@ test "keys do nothing while the window is too small, and then the game is back a
   resize_after(5500ms, 49, 24)
   resize_after(5700ms, 80, 24)
   expect run_program(night, ["xs\r", "x", "i", "n", escape]).runs() == before.runs()
+}
+
+test "a key in a window that's too small doesn't put away a verdict over a hint" {
+  run_as_written()
+  (next_key, selected, status) = each(
+    ("", "*6 ", "Choose one name for each crib"),
+    (down, "*12 ", "Notes 6, 12, 17, 20, 21, 22 and 23 rule out Ada for the early bottle."),
+  )
+  resize_after(1500ms, 49, 24)
+  resize_after(2500ms, 80, 24)
+  frame = run_program("--level restless --night 1", ["ia", down, next_key])
+  expect selection_on(frame).starts_with(selected) and status_on(frame.text()).starts_with(status)
 }
 
 test "the least screen has the pencil beside a hint of 22 notes, and a smaller one can't write" {

@@ -2,8 +2,8 @@
 import extra/tui { Frame }
 import ./samples { restless_1 }
 import ./screens {
-  ctrl_a, cursor_on, down, escape, home, keys_in, left, notes_on, page_down, pencilled_on, play,
-  render, right, right_answers, screen_after, selection_on, up, wheel_down, words_of,
+  ctrl_a, cursor_on, down, end, escape, home, keys_in, left, notes_on, page_down, pencilled_on,
+  play, render, right, right_answers, screen_after, selection_on, up, wheel_down, words_of,
 }
 
 const blank = "? in ?"
@@ -93,6 +93,27 @@ test "Esc stays at the note that I've just pencilled at, but not at one that nar
   expect pencilled_on(play(restless_1, [written, "ssssh2", escape])) == ["Bo in ?", blank, blank]
 }
 
+test "after writing on an empty list, I'm back on my note as soon as it's listed" {
+  widened = "sssshw2H"
+  expect notes_on(screen_after(restless_1, [widened])) == [6, 12, 13, 18]
+  expect selection_on(play(restless_1, [widened])).starts_with("18 ")
+  expect pencilled_on(play(restless_1, [widened])) == [blank, "Bo in ?", blank]
+
+  expect selection_on(play(restless_1, [widened, escape])).starts_with("24 ")
+  expect pencilled_on(play(restless_1, [widened, escape])) == ["Bo in ?", blank, blank]
+}
+
+test "so I am after writing at an open note that the list hides" {
+  written = "ws\r{end}2"
+  expect screen_after(restless_1, [written]).contains("Note 24 of 24")
+  expect pencilled_on(play(restless_1, [written])) == ["Bo in ?", blank, blank]
+
+  closed = play(restless_1, [written, escape])
+  expect notes_on(closed.text()) == [12, 22] and selection_on(closed).starts_with("22 ")
+  expect pencilled_on(closed) == [blank, blank, "Bo in ?"]
+  expect selection_on(play(restless_1, [written, escape, escape])).starts_with("24 ")
+}
+
 // The ways to come to a note: by narrowing, a hint, opening, moving or widening. Tab changes the
 // crib. Each leaves the pencil out.
 const ways_to_a_note: List<Text> = keys_in("c s h p C S H iw") + ["\r", "\t", down, escape]
@@ -180,6 +201,13 @@ test "both cursors keep their places, and digits write nothing while the pencil 
     == play(restless_1, ["w", left, "3"]).runs()
 }
 
+test "marking the sheet leaves the pencil alone, and writing leaves the marks alone" {
+  keys = "w{note(9)}35wx{right}  w"
+  expect pencilled_on(play(restless_1, [keys])) == ["Cleo in yellow", blank, blank]
+  expect screen_after(restless_1, [keys, "w"]).lines()[4].replace(" ", "")
+    == "│×AdaBoCleo│" + "│AdaBoCleo│".repeat(3)
+}
+
 test "each digit writes what the screen says that it does" {
   (digit, word) = each(
     ("1", "Ada"),
@@ -225,6 +253,13 @@ test "a crib can't have two colors" {
     [blue, note(13), "64"],
     [(:middle, 7, 11, "? in blue"), (:middle, 12, 13, "? in red")],
   )
+}
+
+test "a color stays if the one that would replace it is refused" {
+  keys = "w{note(9)}5{right}75"
+  expect refusal_after([keys]) == "You have yellow in the window crib at note 9"
+  expect pencilled_on(play(restless_1, [keys, each("", note(7))]))
+    == ["? in yellow", "? in blue", blank]
 }
 
 test "after any key a refusal is gone, and has left no trace" {
@@ -306,6 +341,16 @@ test "a third name can be in the way" {
   refused = "{two_names}{note(18)}{left}2"
   expect refusal_after([refused]) == "You have Bo in the middle crib at note 18"
   expect pencilled_on(play(restless_1, [refused])) == [blank, "Bo in ?", blank]
+}
+
+test "a third name stays if the name that would replace it is refused" {
+  (digit, refusal) = each(
+    ("1", "You have Ada in the middle crib at note 9"),
+    ("13", "You have Cleo in the window crib at note 9"),
+  )
+  keys = [two_names, right, digit]
+  expect refusal_after(keys) == refusal
+  expect pencilled_on(play(restless_1, keys)) == ["Cleo in ?", "Ada in ?", "Bo in ?"]
 }
 
 test "a name can be corrected once its third is filled in" {

@@ -56,6 +56,12 @@ pub fn selection_on(frame: Frame) -> Text { ui.highlighted_text(frame).lines()[1
 // Returns all that's on the screen, with one space between words.
 pub fn words_of(frame: Frame) -> Text { frame.text().words().list().join(" ") }
 
+// Returns the words below the notes, on one line.
+pub fn status_on(screen: Str) -> Text {
+  status = screen.split_text("╯").last() else panic("the screen is empty")
+  status.words().list().join(" ")
+}
+
 // Returns the numbers of the notes on the screen.
 pub fn notes_on(screen: Str) -> List<Int> {
   rows = screen.lines().filter(line => line.contains("m Mom ") or line.contains("m Dad "))
@@ -76,7 +82,7 @@ pub fn follow_hints(count: Size) -> Text { "ix".repeat(count) }
 // On `long_hint_game`, these keys bring up its hint of 22 notes.
 pub const ask_for_long_hint = follow_hints(5) + "i"
 
-// Returns what each crib reads while the pencil is out, from the window to the door.
+// Returns what each crib reads in the pencil or the replay, from the window to the door.
 pub fn pencilled_on(frame: Frame) -> List<Text> {
   above_notes = frame.text().cut_text("╭ Note ").0.cut_text("[c]rib").0
   words = above_notes.replace("Pencil in", "").replace("│", " ").words().list()

@@ -2,7 +2,10 @@ import extra/tui { Frame }
 import ./dealer { Level }
 import ./puzzle { Puzzle }
 import ./samples { restless_1 }
-import ./screens { down, home, keys_to_choose, left, play, render, right, screen_after }
+import ./screens {
+  down, end, home, keys_to_choose, left, pencilled_on, play, render, right, right_answers,
+  screen_after,
+}
 import ./sheet { Sheet }
 
 // Returns the letters above the filters and the notes, without the pictures and the spaces.
@@ -60,6 +63,16 @@ test "the replay shows each crib as it was after the note that the player is on"
   }
 
   expect game.shown().all(at => seen.has(at + 1))
+}
+
+test "the replay follows an open note to each end of the night, whatever the list hides" {
+  (keys, number, cribs) = each(
+    ("", 22, "Ada in red, Cleo in blue, Bo in purple"),
+    (home, 1, "Cleo in yellow, Bo in green, Ada in blue"),
+    (home + end, 24, "Bo in purple, Cleo in yellow, Ada in red"),
+  )
+  frame = play(restless_1, [right_answers, "as\r", keys])
+  expect frame.text().contains("Note {number} of 24") and pencilled_on(frame).join(", ") == cribs
 }
 
 test "each question shows its own marks" {

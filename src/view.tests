@@ -10,7 +10,7 @@ import ./samples {
 import ./screens {
   ask_for_long_hint, click, ctrl_a, cursor_on, down, end, escape, follow_hints, keys_in,
   keys_to_choose, left, notes_on, page_down, paste, pencilled_on, play, render, right,
-  right_answers, screen_after, selection_on, up, wheel_down,
+  right_answers, screen_after, selection_on, status_on, up, wheel_down,
 }
 
 test "the screen shows the cribs, and each note with its time and its writer" {
@@ -120,12 +120,6 @@ test "a hint lasts until its possibility is crossed out" {
   expect notes_after(short_game, ["ix"]).size == 8
     and not screen_after(short_game, ["ix"]).contains("rule out")
   expect not screen_after(short_game, ["i{right} "]).contains("rule out")
-}
-
-// Returns the words below the notes, on one line.
-fn status_on(screen: Str) -> Text {
-  status = screen.split_text("╯").last() else panic("the screen is empty")
-  status.words().list().join(" ")
 }
 
 const first_hint = "Notes 6, 12, 17, 20, 21, 22 and 23 rule out Ada for the early bottle."
