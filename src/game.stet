@@ -15,6 +15,11 @@ pub const random_nights = 100_000
 // What can cover the game.
 pub type Menu = help | another_night
 
+// What the game says only until the next key.
+pub type PassingMessage =
+  | refusal(Entry)    // what was in the way of an entry
+  | verdict(Verdict)  // what came of handing the sheet in while there was a hint
+
 pub type Game {
   pub readonly level: Level,
   pub readonly number: Size,
@@ -29,7 +34,8 @@ pub type Game {
   pub readonly sheet: Sheet = Sheet(),
   // A position in `possibilities`.
   cursor: Size = 0,
-  // What came of handing the sheet in, until it's next changed, or over a hint until the next key.
+  // What came of handing the sheet in, until it's next changed. Over a hint, it's a passing message
+  // instead.
   pub readonly verdict: Verdict? = none,
   pub readonly hint: Hint? = none,
   // Whether the list has just the hint's notes, in place of the filter's.
@@ -40,12 +46,14 @@ pub type Game {
   pub readonly is_pencil_out: Bool = false,
   // The crib that the pencil writes in.
   pub readonly pencil_crib: Crib = :window,
-  // What was in the way of an entry that has just been refused.
-  pub readonly refusal: Entry? = none,
+  pub readonly passing_message: PassingMessage? = none,
   pub menu: Menu? = none,
 }
-  // The verdict is never stale.
+  // A verdict is never stale.
   claim if @verdict is some(verdict) { (verdict is :right) == (@sheet.verdict(@puzzle) is :right) }
+  claim if @passing_message is some(:verdict(verdict)) { verdict == @sheet.verdict(@puzzle) }
+  // No verdict covers a hint for good.
+  claim @hint is none or @verdict is none
   // A hint is put away as soon as its possibility is crossed out.
   claim if @hint is some(hint) { @sheet.remains(hint.rules_out) }
   // **The hint that's kept and shown really rules its possibility out.**
@@ -175,7 +183,8 @@ pub fn Game.move_cursor(edit self, steps: Int) {
 
 pub fn Game.choose(edit self) {
   claim have_same_crosses(@sheet, old @sheet)
-  claim differ_only_in(@under_cursor().question, @sheet, old @sheet) and @verdict is none
+  claim differ_only_in(@under_cursor().question, @sheet, old @sheet)
+  claim @verdict is none and @passing_message is none
 
   var marked = copy @sheet
   marked.choose(@under_cursor())
@@ -183,7 +192,8 @@ pub fn Game.choose(edit self) {
 }
 
 pub fn Game.cross_out(edit self) {
-  claim differ_only_in(@under_cursor().question, @sheet, old @sheet) and @verdict is none
+  claim differ_only_in(@under_cursor().question, @sheet, old @sheet)
+  claim @verdict is none and @passing_message is none
 
   var marked = copy @sheet
   marked.toggle(@under_cursor())
@@ -201,21 +211,28 @@ fn Game.set_sheet(edit self, take marked: Sheet) {
 
   @sheet = marked
   @verdict = none
+  @passing_message = none
 }
 
 pub fn Game.is_solved(self) -> Bool { @verdict == some(:right) }
 
 // Right answers turn the list to the last note, so that the cribs show the morning.
 pub fn Game.hand_in(edit self) {
-  claim @verdict == some((old @sheet).verdict(old @puzzle))
+  spec due = (old @sheet).verdict(old @puzzle)
+  claim @is_solved() == (due is :right)
 
-  // A wrong answer costs nothing.
-  claim if not @is_solved() {
-    identical(self, Game { ..old self, verdict: @verdict, is_pencil_out: false })
+  // A wrong answer gets its verdict, and costs nothing.
+  claim if not @is_solved() and @hint is none {
+    identical(self, Game { ..old self, verdict: due, is_pencil_out: false })
+  }
+
+  claim if not @is_solved() and @hint is not none {
+    identical(self, Game { ..old self, passing_message: :verdict(due), is_pencil_out: false })
   }
 
   @is_pencil_out = false
-  @verdict = @sheet.verdict(@puzzle)
+  verdict = @sheet.verdict(@puzzle)
+  if @hint is none { @verdict = verdict } else { @passing_message = :verdict(verdict) }
   if not @is_solved() { return }
   @show_all()
   @is_open = false
@@ -258,6 +275,7 @@ pub fn Game.ask_for_hint(edit self) {
       and @shown() == hint.notes
       and not @is_open
       and @verdict is none
+      and @passing_message is none
       and @under_cursor() == hint.rules_out
   }
 
@@ -274,6 +292,7 @@ pub fn Game.ask_for_hint(edit self) {
   @filter = Filter {}
   @is_open = false
   @verdict = none
+  @passing_message = none
 }
 
 pub fn Game.is_in_hint(self, at: Size) -> Bool { @hint is some(hint) and hint.notes.has(at) }
@@ -287,12 +306,14 @@ pub fn Game.toggle_pencil(edit self) {
 
 pub fn Game.move_pencil(edit self, steps: Int) { @pencil_crib = @pencil_crib.along(steps) }
 
+spec fn Game.has_refusal(self) -> Bool { @passing_message is some(:refusal(_)) }
+
 pub fn Game.write(edit self, word: Word) {
-  // **Writing never changes the marks, a hint or the verdict.**
+  // **Writing never changes the marks, a hint or the lasting verdict.**
   claim identical(self, Game {
     ..old self,
     pencil: @pencil,
-    refusal: @refusal,
+    passing_message: @passing_message,
     bookmark: @bookmark,
   })
 
@@ -303,33 +324,24 @@ pub fn Game.write(edit self, word: Word) {
   }
 
   // It keeps the player's place, just as moving there does. A refused entry doesn't count.
-  claim @bookmark == if @refusal is none { here } else { old @bookmark }
+  claim @bookmark == if @has_refusal() { old @bookmark } else { here }
 
   // **Widening the list then leaves the player on that note,** with any filter that lets it
   // through.
   claim every wider: Filter {
-    if @refusal is none and is_wanted(wider, @puzzle.notes[here]) {
+    if not @has_refusal() and is_wanted(wider, @puzzle.notes[here]) {
       Game { ..self, filter: wider, shows_hint: false }.is_selected(here)
     }
   }
 
   at = @current_note()
-  @refusal = @pencil.write(Entry { word, crib: @pencil_crib, at })
-  if @refusal is none { @bookmark = at }
-}
-
-// Whether there's a refusal, or a verdict over a hint. Either lasts only until the next key.
-pub fn Game.has_passing_message(self) -> Bool {
-  @refusal is not none or (@hint is not none and @verdict is not none)
+  clash = @pencil.write(Entry { word, crib: @pencil_crib, at })
+  @passing_message = clash.map(found => PassingMessage.refusal(found))
+  if clash is none { @bookmark = at }
 }
 
 pub fn Game.clear_passing_message(edit self) {
-  claim identical(self, Game { ..old self, refusal: none, verdict: @verdict })
-  claim not @has_passing_message()
+  claim identical(self, Game { ..old self, passing_message: none })
 
-  // With no hint the verdict stays, and a solved night stays solved.
-  claim if @hint is none or (old self).is_solved() { @verdict == old @verdict }
-
-  @refusal = none
-  if @hint is not none { @verdict = none }
+  @passing_message = none
 }

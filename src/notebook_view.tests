@@ -228,10 +228,10 @@ fn expect_nothing_cut(frame: Frame, game: Game) {
     if not game.is_solved() { expect Baby.all.all(baby => top.count(baby.title) == 4) }
   }
 
-  if game.refusal is some(clash) {
+  if game.passing_message is some(:refusal(clash)) {
     expect words.contains("╯ You have ")
       and words.contains(" in the {clash.crib.name} crib at note {clash.at + 1}. ")
-  } else if game.verdict is none and game.hint is some(hint) {
+  } else if game.passing_message is none and game.hint is some(hint) {
     (_, some(status)) = words.cut_text("╯ Note") else panic("there's no hint in {screen}")
     expect status.split_in(ascii_set(" ,")).filter_map(word => word.to_int())
       == hint.notes.map(at => at + 1)
@@ -278,7 +278,7 @@ test "the pencil and the longest notes are whole there too, with or without a re
       expect_nothing_cut(frame, played)
     }
 
-    expect played.refusal is not none
+    expect played.passing_message is some(:refusal(_))
   }
 }
 

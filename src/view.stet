@@ -8,6 +8,7 @@ import ./menus
 import ./notebook_view
 import ./nursery { Baby }
 import ./pencil_view
+import ./sheet { Verdict }
 import ./sheet_view
 import ./style { faint, key_style, strong }
 
@@ -59,7 +60,7 @@ const title_rows = 1
 pub fn show(edit game: Game) {
   // Any key puts a passing message away, even one that does nothing else. Intercepting slows every
   // key, so it's only done while there's such a message.
-  if game.has_passing_message() {
+  if game.passing_message is not none {
     ui.intercept_keys(event => {
       if event is :key(_, _) { game.clear_passing_message() }
       false
@@ -152,21 +153,24 @@ fn title_bar(game: Game) {
 }
 
 fn status(game: Game) -> Text {
-  if game.hint is some(hint) { explain(hint) } else { standing(game) }
+  if game.hint is some(hint) { return explain(hint) }
+  if game.verdict is some(verdict) { return judgment(verdict, game) }
+  "It's morning, and all three are fast asleep. Who ended up in which crib, and who has already had the early bottle? Press ? for how to play."
 }
 
 fn passing_message(game: Game) -> Text? {
-  if not game.has_passing_message() { return none }
-  game.refusal.map(in_the_way) else standing(game)
+  match try game.passing_message {
+    :refusal(clash) => in_the_way(clash)
+    :verdict(verdict) => judgment(verdict, game)
+  }
 }
 
-fn standing(game: Game) -> Text {
-  match game.verdict {
-    none => "It's morning, and all three are fast asleep. Who ended up in which crib, and who has already had the early bottle? Press ? for how to play."
-    some(:unfinished) => "Choose one name for each crib, and one for the bottle, before you answer."
-    some(:wrong) =>
+fn judgment(verdict: Verdict, game: Game) -> Text {
+  match verdict {
+    :unfinished => "Choose one name for each crib, and one for the bottle, before you answer."
+    :wrong =>
       "Not quite: something there doesn't fit the notes. Nobody's awake yet, so take your time."
-    some(:right) => congratulations(game)
+    :right => congratulations(game)
   }
 }
 

@@ -298,7 +298,7 @@ test "a hint's words show after any keys, unless the last one answered or was re
     keys = moves[choice % moves.size]
     session.send_keys(keys)
     status = status_on(render(edit session, edit game).text())
-    if game.hint is some(hint) and game.refusal is none {
+    if game.hint is some(hint) and game.passing_message is not some(:refusal(_)) {
       expect status.starts_with(explain(hint)) != keys.ends_with("a")
     }
   }
