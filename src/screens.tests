@@ -76,6 +76,11 @@ pub fn keys_to_choose(answers: [Baby]) -> Text {
 // These are right for both `short_game` and `restless_1`.
 pub const right_answers = keys_to_choose([:bo, :cleo, :ada, :bo])
 
+// The keys that play one night, and two runs of keys that fill the sheet in. None opens a menu, so
+// the status is always in sight and the night stays the same.
+pub const moves_within_a_night: List<Text> = keys_in("c s h p C S H P x a i w 1 2 3 4 5 6 7 8")
+  + [" ", "\t", "\r", escape, up, down, left, right, end, right_answers, " \t \t \t \t"]
+
 // Takes a hint and crosses its name out, this many times. Eight leave just the true answers.
 pub fn follow_hints(count: Size) -> Text { "ix".repeat(count) }
 

@@ -1,15 +1,12 @@
-// Lays out the screen, and tells the player how things stand.
+// Lays out the screen.
 import extra/term_ui as ui
 import extra/tui { Run }
-import ./entries { Entry }
 import ./game { Game, random_nights }
-import ./hints { Hint }
 import ./menus
 import ./notebook_view
-import ./nursery { Baby }
 import ./pencil_view
-import ./sheet { Verdict }
 import ./sheet_view
+import ./status { Status }
 import ./style { faint, key_style, strong }
 
 // The game has no Alt keys. tmux or a slow link may send Esc along with the next key, and that pair
@@ -58,15 +55,7 @@ const title_rows = 1
 
 // This runs again after every key, so the state only changes inside a handler.
 pub fn show(edit game: Game) {
-  // Any key puts a passing message away, even one that does nothing else. Intercepting slows every
-  // key, so it's only done while there's such a message.
-  if game.passing_message is not none {
-    ui.intercept_keys(event => {
-      if event is :key(_, _) { game.clear_passing_message() }
-      false
-    })
-  }
-
+  status.clear_at_next_key(edit game)
   if ui.is_pressed(:char('q')) { ui.quit() }
   ui.with_size((columns, rows) => {
     margin = Size(max(columns - widest, 0) / 2)
@@ -100,11 +89,8 @@ fn page(edit game: Game, columns: Size, rows: Size) {
 fn play_area(edit game: Game, columns: Size, rows: Size) {
   is_narrow = columns < narrow_below
   text_columns = Size(max(columns - 2, 0))
-  words = status(game)
-
-  // The status grows with its words, but keeps two rows, so that the notes seldom move.
-  status_rows = max(tui.wrap([Run { text: words }], text_columns).size, 2)
-  room = rows - sheet_view.height(is_narrow) - status_rows
+  status = Status(game, text_columns)
+  room = rows - sheet_view.height(is_narrow) - status.rows
 
   offered = if game.is_solved() {
     solved_keys[..]
@@ -132,8 +118,7 @@ fn play_area(edit game: Game, columns: Size, rows: Size) {
 
   notebook_view.show(edit game, columns, notebook_rows, is_narrow)
   ui.column(padding: (1, 0), () => {
-    // A passing message covers the status, and doesn't change its height.
-    ui.column(height: :fixed(status_rows), () => ui.text(passing_message(game) else words))
+    status.show()
     for row in keys { ui.styled_text(row, wraps: false) }
   })
 
@@ -150,62 +135,6 @@ fn title_bar(game: Game) {
     ui.label("Which Baby Was That", style: strong, width: :fill)
     ui.label("{game.level.name} night {game.number}", style: faint)
   })
-}
-
-fn status(game: Game) -> Text {
-  if game.hint is some(hint) { return explain(hint) }
-  if game.verdict is some(verdict) { return judgment(verdict, game) }
-  "It's morning, and all three are fast asleep. Who ended up in which crib, and who has already had the early bottle? Press ? for how to play."
-}
-
-fn passing_message(game: Game) -> Text? {
-  match try game.passing_message {
-    :refusal(clash) => in_the_way(clash)
-    :verdict(verdict) => judgment(verdict, game)
-  }
-}
-
-fn judgment(verdict: Verdict, game: Game) -> Text {
-  match verdict {
-    :unfinished => "Choose one name for each crib, and one for the bottle, before you answer."
-    :wrong =>
-      "Not quite: something there doesn't fit the notes. Nobody's awake yet, so take your time."
-    :right => congratulations(game)
-  }
-}
-
-fn congratulations(game: Game) -> Text {
-  help = if game.hints_taken == 0 {
-    "without a hint"
-  } else {
-    "with {game.hints_taken.with_noun("hint", "hints")}"
-  }
-
-  truth = game.replay() else panic("a solved night has a replay")
-  hungry = Baby.all.filter(baby => baby != truth.bottle).map(baby => baby.title)
-  "Good morning! That's everyone, {help}. Now {hungry.join(" and ")} would like breakfast. Go back through the notes to watch who was really where."
-}
-
-fn explain(hint: Hint) -> Text {
-  name = hint.rules_out.baby.title
-  numbers = hint.notes.map(at => "{at + 1}")
-  last = numbers.size - 1
-  subject = if last == 0 {
-    "Note {numbers[0]} rules"
-  } else {
-    "Notes {numbers[..last].join(", ")} and {numbers[last]} rule"
-  }
-
-  "{subject} out {name} for the {hint.rules_out.question.title.lower_ascii()}. When you see why, cross {name} out."
-}
-
-fn in_the_way(clash: Entry) -> Text {
-  word = match clash.word {
-    :name(baby) => baby.title
-    :color(sleeper) => sleeper.name
-  }
-
-  "You have {word} in the {clash.crib.name} crib at note {clash.at + 1}."
 }
 
 // Fills each row with as many keys as fit, each with its word.
