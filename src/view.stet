@@ -1,49 +1,17 @@
 // Lays out the screen.
 import extra/term_ui as ui
-import extra/tui { Run }
 import ./game { Game, random_nights }
+import ./key_line
 import ./menus
 import ./notebook_view
 import ./pencil_view
 import ./sheet_view
 import ./status { Status }
-import ./style { faint, key_style, strong }
+import ./style { faint, strong }
 
 // The game has no Alt keys. tmux or a slow link may send Esc along with the next key, and that pair
 // has to count as two keys.
 pub const options = ui.Options { uses_alt: false }
-
-const playing_keys: List<(Text, Text)> = [
-  ("Enter", "open"),
-  ("←→", "name"),
-  ("Space", "choose"),
-  ("x", "cross"),
-  ("a", "answer"),
-  ("i", "hint"),
-  ("w", "pencil"),
-  ("?", "help"),
-  ("q", "quit"),
-]
-
-// These take as many rows as the keys above, so that the notes stay put when the pencil comes out.
-const pencil_keys: List<(Text, Text)> = [
-  ("Enter", "open"),
-  ("←→", "crib"),
-  ("1-8", "write"),
-  ("a", "answer"),
-  ("i", "hint"),
-  ("w", "put away"),
-  ("?", "help"),
-  ("q", "quit"),
-]
-
-const solved_keys: List<(Text, Text)> = [
-  ("↑↓", "replay the night"),
-  ("Enter", "open"),
-  ("n", "another night"),
-  ("?", "help"),
-  ("q", "quit"),
-]
 
 // Below this width, the four cards don't fit side by side.
 const narrow_below = 78
@@ -92,18 +60,11 @@ fn play_area(edit game: Game, columns: Size, rows: Size) {
   status = Status(game, text_columns)
   room = rows - sheet_view.height(is_narrow) - status.rows
 
-  offered = if game.is_solved() {
-    solved_keys[..]
-  } else if game.is_pencil_out {
-    pencil_keys[..]
-  } else {
-    playing_keys[..]
-  }
-
   // Only a narrow screen spares a second row for the keys.
-  var keys = key_rows(offered, text_columns)
+  offered = key_line.offered(game)
+  var keys = key_line.wrapped(offered, text_columns)
   if not is_narrow or room - keys.size - title_rows < notebook_view.usual_height(is_narrow) {
-    keys = last_keys(offered, text_columns)
+    keys = key_line.shortened(offered, text_columns)
   }
 
   has_title = room - keys.size - title_rows >= notebook_view.least_height(is_narrow)
@@ -135,26 +96,4 @@ fn title_bar(game: Game) {
     ui.label("Which Baby Was That", style: strong, width: :fill)
     ui.label("{game.level.name} night {game.number}", style: faint)
   })
-}
-
-// Fills each row with as many keys as fit, each with its word.
-fn key_rows(keys: [(Text, Text)], columns: Size) -> List<List<Run>> {
-  var rows = List<List<Run>>()
-  for (key, action) in keys {
-    pair: List<Run> = [Run { text: key, style: key_style }, Run { text: " {action}", style: faint }]
-    spaced = [Run { text: "  ", style: faint }] + pair
-    if edit rows.last() is some(row) and tui.row_width(row) + tui.row_width(spaced) <= columns {
-      row += spaced
-    } else {
-      rows.push(pair)
-    }
-  }
-
-  rows
-}
-
-// Leaves out keys from the front until the rest fit on one row, since help and quit come last.
-fn last_keys(keys: [(Text, Text)], columns: Size) -> List<List<Run>> {
-  rows = key_rows(keys, columns)
-  if rows.size <= 1 { rows } else { last_keys(keys[1..], columns) }
 }

@@ -1,4 +1,4 @@
-import extra/tui { Frame }
+import extra/tui { Frame, Run }
 import ./dealer { Level }
 import ./events { Event }
 import ./nursery { Baby, Crib, Nursery }
@@ -296,26 +296,6 @@ test "the third name is filled in alike for right names and wrong ones" {
   pairs = side_by_side(first, second, moves, (80, 24))
   expect pencilled_on(pairs[moves.size].0).all(reading => not reading.starts_with("?"))
   for pair in pairs { expect without_names(pair.0) == without_names(pair.1) }
-}
-
-test "the key line doesn't break between a and answer" {
-  expect play(short_game, [], (50, 24)).text().contains("a answer")
-}
-
-test "at any width, each key is on the same row as its word" {
-  (keys, offered) = each(("", playing_keys), ("w", pencil_keys), ("{right_answers}a", solved_keys))
-  for columns in 50..=100 {
-    screen = play(short_game, [keys], (columns, 24)).text()
-    for (key, action) in offered {
-      gives_way = keys == "" and key == "Enter" and 78 <= columns < 88
-      expect screen.contains(" {key} {action}") != gives_way
-    }
-  }
-}
-
-test "at 80 by 24 the key line offers w" {
-  expect screen_after(short_game, []).lines()[23].contains("w pencil")
-  expect screen_after(short_game, ["w"]).lines()[23].contains("w put away")
 }
 
 test "the title has the whole of the night's number, however long it is" {
