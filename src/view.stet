@@ -1,5 +1,6 @@
-// Lays out the screen.
+// Puts the parts of the screen together, and shares out the rows among them.
 import extra/term_ui as ui
+import extra/tui { Run }
 import ./game { Game, random_nights }
 import ./key_line
 import ./menus
@@ -44,6 +45,7 @@ fn page(edit game: Game, columns: Size, rows: Size) {
   }
 
   play_area(edit game, columns, rows)
+  handle_game_keys(edit game)
   if game.menu == some(:another_night) and menus.another_night() is some(choice) {
     match choice {
       :start(level) => game = Game.deal(level, Random.below(random_nights))
@@ -52,9 +54,18 @@ fn page(edit game: Game, columns: Size, rows: Size) {
   }
 }
 
+// How the rows are shared out, from the title bar down to the key line.
+data Layout {
+  is_narrow: Bool,
+  has_title: Bool,
+  notebook_rows: Int,
+  status: Status,
+  keys: List<List<Run>>,
+}
+
 // The marks and the status are always whole. If the notes are then short of room, the key line
 // gives up its second row, and as a last resort the title bar goes.
-fn play_area(edit game: Game, columns: Size, rows: Size) {
+fn Layout.new(game: Game, columns: Size, rows: Size) -> Layout {
   is_narrow = columns < narrow_below
   text_columns = Size(max(columns - 2, 0))
   status = Status(game, text_columns)
@@ -69,20 +80,27 @@ fn play_area(edit game: Game, columns: Size, rows: Size) {
 
   has_title = room - keys.size - title_rows >= notebook_view.least_height(is_narrow)
   notebook_rows = room - keys.size - if has_title { title_rows } else { 0 }
+  Layout { is_narrow, has_title, notebook_rows, status, keys }
+}
 
-  if has_title { title_bar(game) }
+fn play_area(edit game: Game, columns: Size, rows: Size) {
+  layout = Layout(game, columns, rows)
+  if layout.has_title { title_bar(game) }
   if game.is_pencil_out {
-    pencil_view.show(edit game, is_narrow)
+    pencil_view.show(edit game, layout.is_narrow)
   } else {
-    sheet_view.show(edit game, is_narrow)
+    sheet_view.show(edit game, layout.is_narrow)
   }
 
-  notebook_view.show(edit game, columns, notebook_rows, is_narrow)
+  notebook_view.show(edit game, columns, layout.notebook_rows, layout.is_narrow)
   ui.column(padding: (1, 0), () => {
-    status.show()
-    for row in keys { ui.styled_text(row, wraps: false) }
+    layout.status.show()
+    for row in layout.keys { ui.styled_text(row, wraps: false) }
   })
+}
 
+// The sheet, the pencil and the notebook each handle their own keys. These belong to none of them.
+fn handle_game_keys(edit game: Game) {
   if not game.is_solved() and ui.is_pressed(:char('a')) { game.hand_in() }
   if not game.is_solved() and ui.is_pressed(:char('i')) { game.ask_for_hint() }
   if ui.is_pressed(:char('w')) { game.toggle_pencil() }

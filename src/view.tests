@@ -1,4 +1,4 @@
-import extra/tui { Frame, Run }
+import extra/tui { Frame }
 import ./dealer { Level }
 import ./events { Event }
 import ./nursery { Baby, Crib, Nursery }
