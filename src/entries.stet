@@ -7,6 +7,8 @@ import ./solver { fits }
 
 pub type Word = name(Baby) | color(Color)
 
+pub fn are_same_kind(one: Word, other: Word) -> Bool { (one is :name(_)) == (other is :name(_)) }
+
 // That this word goes in this crib, just after the note at this position in the night.
 pub data Entry { word: Word, crib: Crib, at: Size }
 

@@ -1,4 +1,5 @@
 // One night's game, and what the player can do in it. This module knows nothing about the screen.
+import ./clashes { Clash }
 import ./dealer { Level }
 import ./entries { Entry, Word }
 import ./filter { Facet, Filter, is_wanted }
@@ -17,7 +18,7 @@ pub type Menu = help | another_night
 
 // What the game says only until the next key.
 pub type PassingMessage =
-  | refusal(Entry)    // what was in the way of an entry
+  | refusal(Clash)    // what was in the way of an entry
   | verdict(Verdict)  // what came of handing the sheet in while there was a hint
 
 pub type Game {

@@ -1,6 +1,7 @@
 // All that the player has pencilled in. It's given the notes and never what really happened, so it
 // can't say whether an entry is right.
-import ./entries { Entry, Word, is_true }
+import ./clashes { Clash, contradict, is_clash }
+import ./entries { Entry, Word, are_same_kind, is_true }
 import ./events { Event }
 import ./nursery { Baby, Color, Crib, Nursery }
 import ./solver { fits }
@@ -32,20 +33,6 @@ spec fn are_names_true(entries: [Entry], history: [Nursery]) -> Bool {
       entry.at + 1 < history.size and is_true(entry.word, entry.crib, history[entry.at + 1])
     }
   }
-}
-
-// Whether, at this note, the two would put one word in two cribs, or two of a kind in one crib.
-spec fn contradict(one: Entry, other: Entry, events: [Event], at: Size) -> Bool {
-  one.crib_at(events, at) is some(here)
-    and other.crib_at(events, at) is some(there)
-    and match (one.word, other.word) {
-      (:name(_), :name(_)) | (:color(_), :color(_)) => if one.word == other.word {
-        here != there
-      } else {
-        here == there
-      }
-      else => false
-    }
 }
 
 pub fn Pencil.new(take events: List<Event>) -> Pencil { Pencil { events } }
@@ -93,7 +80,7 @@ pub proof fn nothing_shows_twice(pencil: Pencil, one: Crib, other: Crib, at: Siz
 
 // Writes the entry in place of any of its kind, or rubs it out if it already shows there. If it's
 // refused, this returns what's in the way. A name may bring the third name with it.
-pub fn Pencil.write(edit self, entry: Entry) -> Entry? {
+pub fn Pencil.write(edit self, entry: Entry) -> Clash? {
   require entry.at < @events.size
 
   // Nothing counts as written but what the player wrote.
@@ -150,8 +137,7 @@ pub fn Pencil.write(edit self, entry: Entry) -> Entry? {
 
   is_new = not @shows(entry.word, entry.crib, entry.at)
   if is_new {
-    nearest = clashes(entry, written + filled, @events)
-      .min_by(clash => ((clash.at - entry.at).abs(), clash.at, Int(clash.crib)))
+    nearest = clashes.nearest(entry, written + filled, @events)
     if nearest is not none { return nearest }
     written.push(entry)
   }
@@ -195,7 +181,7 @@ fn Pencil.fill_in(edit self, at: Size) {
     if @leaves_only(baby, crib, at) { third == Entry { word: :name(baby), crib, at } }
   }
 
-  if clashes(third, entries, @events).first() is some(clash) {
+  if clashes.find(third, entries, @events).first() is some(clash) {
     prove any other in entries { is_clash(clash, third, other, @events) }
     prove third.word is :name(baby) and @is_in_the_way_of(baby, third.crib, at)
     return
@@ -274,43 +260,4 @@ fn third_name(entries: [Entry], at: Size, events: [Event]) -> Entry? {
 
 fn replaces(entry: Entry, earlier: Entry, events: [Event]) -> Bool {
   are_same_kind(entry.word, earlier.word) and earlier.crib_at(events, entry.at) == some(entry.crib)
-}
-
-fn are_same_kind(one: Word, other: Word) -> Bool { (one is :name(_)) == (other is :name(_)) }
-
-// Whether `clash` is a place where `other` shows, at a note where the entry contradicts it.
-spec fn is_clash(clash: Entry, entry: Entry, other: Entry, events: [Event]) -> Bool {
-  clash.at < events.size
-    and other.word == clash.word
-    and other.crib_at(events, clash.at) == some(clash.crib)
-    and contradict(entry, other, events, clash.at)
-}
-
-// Returns each place where one of the others shows, and the entry would contradict it.
-fn clashes(entry: Entry, others: [Entry], events: [Event]) -> List<Entry> {
-  require entry.at < events.size and others.all(other => other.at < events.size)
-  claim if result.is_empty() {
-    every other in others {
-      every at in 0..events.size { not contradict(entry, other, events, Size(at)) }
-    }
-  }
-
-  claim every clash in result {
-    any other in others { is_clash(clash, entry, other, events) }
-  }
-
-  var found = List<Entry>()
-  for at in 0..events.size {
-    here = entry.crib_at(events, at) else continue
-    for other in others {
-      there = other.crib_at(events, at) else continue
-
-      // One word would be in two cribs, or one crib would have two words.
-      if are_same_kind(entry.word, other.word) and (entry.word == other.word) != (here == there) {
-        found.push(Entry { word: other.word, crib: there, at })
-      }
-    }
-  }
-
-  found
 }

@@ -5,6 +5,8 @@ import ./wording
 
 fn entry(word: Word, crib: Crib, at: Size) -> Entry { Entry { word, crib, at } }
 
+fn clash_at(place: Entry) -> Clash { Clash { word: place.word, crib: place.crib, at: place.at } }
+
 fn pencil_with(events: [Event], written: [Entry]) -> Pencil {
   var pencil = Pencil(copy events)
   for each in written { expect pencil.write(each) is none }
@@ -41,7 +43,8 @@ test "of two clashes that are as near, a refusal gives the earlier" {
     [:small_talk, muddle, muddle],
     [entry(:name(:ada), :window, 2), entry(:name(:ada), :middle, 0)],
   )
-  expect pencil.write(entry(:name(:ada), :door, 1)) == entry(:name(:ada), :middle, 0)
+  expect pencil.write(entry(:name(:ada), :door, 1))
+    == Clash { word: :name(:ada), crib: :middle, at: 0 }
 }
 
 // Green in the middle would meet both red there and green in another crib, at the first note only.
@@ -53,7 +56,7 @@ test "of two clashes at one note, a refusal gives the one nearer the window" {
     if each(true, false) { [red, green] } else { [green, red] },
   )
   expect pencil.write(entry(:color(:green), :middle, 1))
-    == if side is :window { green } else { red }
+    == clash_at(if side is :window { green } else { red })
 }
 
 // A slow model, which reads the notes as English and copies each entry out as a player would on
@@ -106,7 +109,7 @@ fn Paper.copied_out(self, written: Entry) -> List<Entry> {
 
 fn is_color(word: Word) -> Bool { word is :color(_) }
 
-fn Paper.write(edit self, written: Entry) -> Entry? {
+fn Paper.write(edit self, written: Entry) -> Clash? {
   if @copies.any(places => places.has(written)) {
     @copies.retain(places => not places.has(written))
     return none
@@ -125,8 +128,10 @@ fn Paper.write(edit self, written: Entry) -> Entry? {
       mine = wanted.first_where(each => each.at == at) else continue
       for crib in Crib.all {
         for each in showing.filter(place => place.at == at and place.crib == crib) {
-          if crib != mine.crib and each.word == mine.word { return each }
-          if crib == mine.crib and is_color(each.word) and is_color(mine.word) { return each }
+          if crib != mine.crib and each.word == mine.word { return clash_at(each) }
+          if crib == mine.crib and is_color(each.word) and is_color(mine.word) {
+            return clash_at(each)
+          }
         }
       }
     }
@@ -152,7 +157,7 @@ fn Paper.redo_thirds(edit self) {
 }
 
 // To replace a name, the player rubs it out and then writes the new one, on a spare sheet.
-fn Paper.press(edit self, written: Entry) -> Entry? {
+fn Paper.press(edit self, written: Entry) -> Clash? {
   var spare = copy self
   for baby in Baby.all {
     earlier = entry(:name(baby), written.crib, written.at)
@@ -166,7 +171,7 @@ fn Paper.press(edit self, written: Entry) -> Entry? {
 }
 
 // After a name goes in, the player looks along that note, and tries the last baby in the last crib.
-fn Paper.mark(edit self, written: Entry) -> Entry? {
+fn Paper.mark(edit self, written: Entry) -> Clash? {
   if @write(written) is some(clash) { return clash }
   @redo_thirds()
   names = @copies

@@ -2,7 +2,7 @@
 // message until the next key, and otherwise the lasting words.
 import extra/term_ui as ui
 import extra/tui { Run }
-import ./entries { Entry }
+import ./clashes { Clash }
 import ./game { Game, PassingMessage }
 import ./hints { Hint }
 import ./nursery { Baby }
@@ -82,7 +82,7 @@ fn explain(hint: Hint) -> Text {
   "{subject} out {name} for the {hint.rules_out.question.title.lower_ascii()}. When you see why, cross {name} out."
 }
 
-fn in_the_way(clash: Entry) -> Text {
+fn in_the_way(clash: Clash) -> Text {
   word = match clash.word {
     :name(baby) => baby.title
     :color(sleeper) => sleeper.name
