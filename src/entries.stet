@@ -19,6 +19,14 @@ pub spec fn is_true(word: Word, crib: Crib, nursery: Nursery) -> Bool {
   }
 }
 
+pub spec fn are_names_true(entries: [Entry], history: [Nursery]) -> Bool {
+  every entry in entries {
+    if entry.word is :name(_) {
+      entry.at + 1 < history.size and is_true(entry.word, entry.crib, history[entry.at + 1])
+    }
+  }
+}
+
 // Follows the entry's baby to just after another note. Returns none if the entry stops short of it.
 pub fn Entry.crib_at(self, events: [Event], at: Size) -> Crib? {
   require @at < events.size and at < events.size
@@ -53,6 +61,15 @@ pub fn Entry.crib_at(self, events: [Event], at: Size) -> Crib? {
   }
 
   crib
+}
+
+// Whether one of the entries puts this word in this crib, at this note.
+pub fn is_among(entries: [Entry], word: Word, crib: Crib, at: Size, events: [Event]) -> Bool {
+  require at < events.size and entries.all(each => each.at < events.size)
+  claim never panics
+  claim terminates
+
+  entries.any(entry => entry.word == word and entry.crib_at(events, at) == some(crib))
 }
 
 // Returns the word's crib on the other side of one note, or none if it doesn't cross that note.

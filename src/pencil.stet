@@ -1,39 +1,32 @@
 // All that the player has pencilled in. It's given the notes and never what really happened, so it
 // can't say whether an entry is right.
 import ./clashes { Clash, contradict, is_clash }
-import ./entries { Entry, Word, are_same_kind, is_true }
+import ./entries { Entry, Word, are_names_true, are_same_kind, is_among, is_true }
 import ./events { Event }
 import ./nursery { Baby, Color, Crib, Nursery }
 import ./solver { fits }
+import ./third_names { still_following, third_name }
 
 // Each entry is kept just as it was written, and where else it shows is worked out from that.
 pub type Pencil {
   pub readonly events: List<Event>,
   pub readonly written: List<Entry> = [],
-  // The third names, which the game wrote and the player didn't.
-  pub readonly filled: List<Entry> = [],
+  // The game wrote these, and the player didn't.
+  pub readonly third_names: List<Entry> = [],
 }
-  claim every entry in @written + @filled { entry.at < @events.size }
-  claim every one in @written + @filled {
-    every other in @written + @filled {
+  claim every entry in @written + @third_names { entry.at < @events.size }
+  claim every one in @written + @third_names {
+    every other in @written + @third_names {
       every at in 0..@events.size { not contradict(one, other, @events, Size(at)) }
     }
   }
-  claim every third in @filled { third.word is :name(_) }
+  claim every third in @third_names { third.word is :name(_) }
   // **A third name is only false if a name that the player wrote, and hasn't rubbed out, is.**
   claim every history: List<Nursery> {
     if fits(@events, history) and are_names_true(@written, history) {
-      are_names_true(@filled, history)
+      are_names_true(@third_names, history)
     }
   }
-
-spec fn are_names_true(entries: [Entry], history: [Nursery]) -> Bool {
-  every entry in entries {
-    if entry.word is :name(_) {
-      entry.at + 1 < history.size and is_true(entry.word, entry.crib, history[entry.at + 1])
-    }
-  }
-}
 
 pub fn Pencil.new(take events: List<Event>) -> Pencil { Pencil { events } }
 
@@ -42,15 +35,7 @@ fn Pencil.shows(self, word: Word, crib: Crib, at: Size) -> Bool {
   claim never panics
   claim terminates
 
-  is_among(@written, word, crib, at, @events) or is_among(@filled, word, crib, at, @events)
-}
-
-fn is_among(entries: [Entry], word: Word, crib: Crib, at: Size, events: [Event]) -> Bool {
-  require at < events.size and entries.all(each => each.at < events.size)
-  claim never panics
-  claim terminates
-
-  entries.any(entry => entry.word == word and entry.crib_at(events, at) == some(crib))
+  is_among(@written, word, crib, at, @events) or is_among(@third_names, word, crib, at, @events)
 }
 
 pub fn Pencil.name_in(self, crib: Crib, at: Size) -> Baby? {
@@ -88,8 +73,8 @@ pub fn Pencil.write(edit self, entry: Entry) -> Clash? {
   claim every each in @written { each == entry or (old @written).has(each) }
 
   // Only writing a name fills one in, and only at that note.
-  claim every third in @filled {
-    (old @filled).has(third)
+  claim every third in @third_names {
+    (old @third_names).has(third)
       or (entry.word is :name(_)
         and @shows(entry.word, entry.crib, entry.at)
         and third.at == entry.at)
@@ -111,7 +96,7 @@ pub fn Pencil.write(edit self, entry: Entry) -> Clash? {
 
   // It's refused only for contradicting an entry that it wouldn't replace, which the refusal names.
   claim if result is some(clash) {
-    any other in @written + @filled {
+    any other in @written + @third_names {
       not replaces(entry, other, @events) and is_clash(clash, entry, other, @events)
     }
   }
@@ -132,17 +117,17 @@ pub fn Pencil.write(edit self, entry: Entry) -> Clash? {
 
   // What's there is rubbed out first, so a third name that goes with it is never in the way.
   var written = @written.filter(earlier => not replaces(entry, earlier, @events))
-  var filled = @filled.filter(earlier => not replaces(entry, earlier, @events))
-  if entry.word is :name(_) { filled = still_following(filled, written, @events) }
+  var third_names = @third_names.filter(earlier => not replaces(entry, earlier, @events))
+  if entry.word is :name(_) { third_names = still_following(third_names, written, @events) }
 
   is_new = not @shows(entry.word, entry.crib, entry.at)
   if is_new {
-    nearest = clashes.nearest(entry, written + filled, @events)
+    nearest = clashes.nearest(entry, written + third_names, @events)
     if nearest is not none { return nearest }
     written.push(entry)
   }
 
-  @filled = filled
+  @third_names = third_names
   @written = written
   if is_new and entry.word is :name(_) { @fill_in(entry.at) }
   none
@@ -160,7 +145,7 @@ spec fn Pencil.leaves_only(self, baby: Baby, crib: Crib, at: Size) -> Bool {
 }
 
 spec fn Pencil.is_in_the_way_of(self, baby: Baby, crib: Crib, at: Size) -> Bool {
-  at < @events.size and any other in @written + @filled {
+  at < @events.size and any other in @written + @third_names {
     any met in 0..@events.size {
       contradict(Entry { word: :name(baby), crib, at }, other, @events, Size(met))
     }
@@ -175,7 +160,7 @@ fn Pencil.fill_in(edit self, at: Size) {
     if @leaves_only(baby, crib, at) { @is_in_the_way_of(baby, crib, at) }
   }
 
-  entries = @written + @filled
+  entries = @written + @third_names
   third = third_name(entries, at, @events) else return
   prove every baby: Baby, crib: Crib {
     if @leaves_only(baby, crib, at) { third == Entry { word: :name(baby), crib, at } }
@@ -187,8 +172,8 @@ fn Pencil.fill_in(edit self, at: Size) {
     return
   }
 
-  @filled.push(third)
-  prove is_among(@filled, third.word, third.crib, at, @events)
+  @third_names.push(third)
+  prove is_among(@third_names, third.word, third.crib, at, @events)
   prove @shows(third.word, third.crib, at)
   prove every word: Word, crib: Crib {
     if (old self).shows(word, crib, at) { @shows(word, crib, at) }
@@ -197,65 +182,6 @@ fn Pencil.fill_in(edit self, at: Size) {
   prove every baby in Baby.all {
     any crib in Crib.all { @shows(:name(baby), crib, at) }
   }
-}
-
-// Returns the third names that can still be reached, one at a time, from what the player wrote. Any
-// other might be all that's left of a mistake that has been rubbed out.
-fn still_following(thirds: [Entry], written: [Entry], events: [Event]) -> List<Entry> {
-  require thirds.all(each => each.at < events.size) and written.all(each => each.at < events.size)
-  claim every third in result { thirds.has(third) }
-  claim every history: List<Nursery> {
-    if fits(events, history) and are_names_true(written, history) {
-      are_names_true(result, history)
-    }
-  }
-
-  var kept = List<Entry>(), known = copy written
-  loop {
-    invariant known == written + kept
-
-    third = thirds.first_where(each => not kept.has(each) and follows(each, known, events))
-      else return kept
-    kept.push(third)
-    known.push(third)
-  }
-}
-
-// Whether it's the entries' third name at any note that it reaches.
-fn follows(third: Entry, entries: [Entry], events: [Event]) -> Bool {
-  require third.at < events.size and entries.all(each => each.at < events.size)
-  claim every history: List<Nursery> {
-    if result and fits(events, history) and are_names_true(entries, history) {
-      is_true(third.word, third.crib, history[third.at + 1])
-    }
-  }
-
-  for at in 0..events.size {
-    crib = third.crib_at(events, at) else continue
-    if third_name(entries, at, events) == some(Entry { word: third.word, crib, at }) { return true }
-  }
-
-  false
-}
-
-// If the entries name all but one baby at this note, returns that baby in the crib that's left.
-fn third_name(entries: [Entry], at: Size, events: [Event]) -> Entry? {
-  require at < events.size and entries.all(each => each.at < events.size)
-  claim if result is some(third) { third.word is :name(_) and third.at == at }
-  claim every history: List<Nursery> {
-    if result is some(third) and fits(events, history) and are_names_true(entries, history) {
-      is_true(third.word, third.crib, history[at + 1])
-    }
-  }
-
-  babies = Baby.all.filter(
-    baby => not Crib.all.any(crib => is_among(entries, :name(baby), crib, at, events))
-  )
-  cribs = Crib.all.filter(
-    crib => not Baby.all.any(baby => is_among(entries, :name(baby), crib, at, events))
-  )
-  ([baby], [crib]) = (babies, cribs) else return none
-  Entry { word: :name(baby), crib, at }
 }
 
 fn replaces(entry: Entry, earlier: Entry, events: [Event]) -> Bool {

@@ -65,7 +65,7 @@ type Paper {
   notes: List<Note>,
   copies: List<List<Entry>> = [],
   // The copies that the game made.
-  thirds: List<List<Entry>> = [],
+  third_names: List<List<Entry>> = [],
 }
 
 // Takes a word's crib just before the note, and returns its crib just after.
@@ -142,17 +142,17 @@ fn Paper.write(edit self, written: Entry) -> Clash? {
 }
 
 // Rubs out all the third names, and copies back each that has two other names beside it somewhere.
-fn Paper.redo_thirds(edit self) {
-  var waiting = @thirds.filter(places => @copies.has(places))
+fn Paper.redo_third_names(edit self) {
+  var waiting = @third_names.filter(places => @copies.has(places))
   @copies.retain(places => not waiting.has(places))
-  @thirds = []
+  @third_names = []
   for _ in 0..waiting.size {
     names = @copies.flat_map(places => places).filter(each => not is_color(each.word))
     back =
       waiting.filter(places => places.any(place => names.count(each => each.at == place.at) == 2))
     waiting.retain(places => not back.has(places))
     @copies += back
-    @thirds += back
+    @third_names += back
   }
 }
 
@@ -173,7 +173,7 @@ fn Paper.press(edit self, written: Entry) -> Clash? {
 // After a name goes in, the player looks along that note, and tries the last baby in the last crib.
 fn Paper.mark(edit self, written: Entry) -> Clash? {
   if @write(written) is some(clash) { return clash }
-  @redo_thirds()
+  @redo_third_names()
   names = @copies
     .flat_map(places => places)
     .filter(each => each.at == written.at and not is_color(each.word))
@@ -182,7 +182,7 @@ fn Paper.mark(edit self, written: Entry) -> Clash? {
     for crib in Crib.all {
       if names.all(each => each.word != :name(baby) and each.crib != crib) {
         third = entry(:name(baby), crib, written.at)
-        if @write(third) is none { @thirds.push(@copied_out(third)) }
+        if @write(third) is none { @third_names.push(@copied_out(third)) }
       }
     }
   }
