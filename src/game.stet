@@ -309,7 +309,7 @@ pub fn Game.move_pencil(edit self, steps: Int) { @pencil_crib = @pencil_crib.alo
 
 spec fn Game.has_refusal(self) -> Bool { @passing_message is some(:refusal(_)) }
 
-pub fn Game.write(edit self, word: Word) {
+pub fn Game.write_or_rub_out(edit self, word: Word) {
   // **Writing never changes the marks, a hint or the lasting verdict.**
   claim identical(self, Game {
     ..old self,
@@ -336,7 +336,7 @@ pub fn Game.write(edit self, word: Word) {
   }
 
   at = @current_note()
-  clash = @pencil.write(Entry { word, crib: @pencil_crib, at })
+  clash = @pencil.write_or_rub_out(Entry { word, crib: @pencil_crib, at })
   @passing_message = clash.map(found => PassingMessage.refusal(found))
   if clash is none { @bookmark = at }
 }

@@ -63,9 +63,9 @@ pub proof fn nothing_shows_twice(pencil: Pencil, one: Crib, other: Crib, at: Siz
   claim pencil.color_in(one, at) is none or pencil.color_in(one, at) != pencil.color_in(other, at)
 }
 
-// Writes the entry in place of any of its kind, or rubs it out if it already shows there. If it's
-// refused, this returns what's in the way. A name may bring the third name with it.
-pub fn Pencil.write(edit self, entry: Entry) -> Clash? {
+// Rubs the entry out if it already shows, and otherwise writes it. If it's refused, this returns
+// what's in the way.
+pub fn Pencil.write_or_rub_out(edit self, entry: Entry) -> Clash? {
   require entry.at < @events.size
 
   // Nothing counts as written but what the player wrote.
@@ -104,52 +104,54 @@ pub fn Pencil.write(edit self, entry: Entry) -> Clash? {
   // **A true name is never refused if the player's other names are true,** however wrong the one
   // that it replaces was.
   claim every history: List<Nursery> {
-    if entry.word is :name(_)
-        and fits(@events, history)
-        and is_true(entry.word, entry.crib, history[entry.at + 1])
-        and are_names_true(
-          (old @written).filter(each => each.crib_at(@events, entry.at) != some(entry.crib)),
-          history,
-        ) {
-      result is none
-    }
+    if (old self).has_true_names_with(entry, history) { result is none }
   }
 
-  // What's there is rubbed out first, so a third name that goes with it is never in the way.
-  var written = @written.filter(earlier => not replaces(entry, earlier, @events))
-  var third_names = @third_names.filter(earlier => not replaces(entry, earlier, @events))
-  if entry.word is :name(_) { third_names = still_following(third_names, written, @events) }
-
-  is_new = not @shows(entry.word, entry.crib, entry.at)
-  if is_new {
-    nearest = clashes.nearest(entry, written + third_names, @events)
-    if nearest is not none { return nearest }
-    written.push(entry)
+  if @shows(entry.word, entry.crib, entry.at) {
+    @rub_out_under(entry)
+    return none
   }
 
-  @third_names = third_names
-  @written = written
-  if is_new and entry.word is :name(_) { @fill_in(entry.at) }
+  @write(entry)
+}
+
+// Writes the entry in place of any of its kind, or returns what's in the way.
+fn Pencil.write(edit self, entry: Entry) -> Clash? {
+  require entry.at < @events.size
+  claim every history: List<Nursery> {
+    if (old self).has_true_names_with(entry, history) { result is none }
+  }
+
+  // What's there is rubbed out first, so that a third name that goes with it is never in the way.
+  // That's done on a draft, since a refusal changes nothing.
+  var draft = copy self
+  draft.rub_out_under(entry)
+  clash = clashes.nearest(entry, draft.written + draft.third_names, @events)
+  if clash is not none { return clash }
+
+  draft.written.push(entry)
+  self = draft
+  if entry.word is :name(_) { @fill_in(entry.at) }
   none
 }
 
-// Whether, at this note, just this baby has no crib, and just this crib has no name.
-spec fn Pencil.leaves_only(self, baby: Baby, crib: Crib, at: Size) -> Bool {
-  at < @events.size
-    and (every each in Baby.all {
-      (each == baby) == every place in Crib.all { not @shows(:name(each), place, at) }
-    })
-    and every place in Crib.all {
-      (place == crib) == every each in Baby.all { not @shows(:name(each), place, at) }
-    }
+// Rubs out any word of the entry's kind that shows in its place, and the third names that need it.
+fn Pencil.rub_out_under(edit self, entry: Entry) {
+  require entry.at < @events.size
+
+  written = @written.filter(earlier => not replaces(entry, earlier, @events))
+  others = @third_names.filter(earlier => not replaces(entry, earlier, @events))
+  @third_names = if entry.word is :name(_) {
+    still_following(others, written, @events)
+  } else {
+    others
+  }
+
+  @written = written
 }
 
-spec fn Pencil.is_in_the_way_of(self, baby: Baby, crib: Crib, at: Size) -> Bool {
-  at < @events.size and any other in @written + @third_names {
-    any met in 0..@events.size {
-      contradict(Entry { word: :name(baby), crib, at }, other, @events, Size(met))
-    }
-  }
+fn replaces(entry: Entry, earlier: Entry, events: [Event]) -> Bool {
+  are_same_kind(entry.word, earlier.word) and earlier.crib_at(events, entry.at) == some(entry.crib)
 }
 
 // The third name may go further than the other two, and meet its baby in another crib. Then it's
@@ -184,6 +186,34 @@ fn Pencil.fill_in(edit self, at: Size) {
   }
 }
 
-fn replaces(entry: Entry, earlier: Entry, events: [Event]) -> Bool {
-  are_same_kind(entry.word, earlier.word) and earlier.crib_at(events, entry.at) == some(entry.crib)
+// Whether, at this note, just this baby has no crib, and just this crib has no name.
+spec fn Pencil.leaves_only(self, baby: Baby, crib: Crib, at: Size) -> Bool {
+  at < @events.size
+    and (every each in Baby.all {
+      (each == baby) == every place in Crib.all { not @shows(:name(each), place, at) }
+    })
+    and every place in Crib.all {
+      (place == crib) == every each in Baby.all { not @shows(:name(each), place, at) }
+    }
+}
+
+spec fn Pencil.is_in_the_way_of(self, baby: Baby, crib: Crib, at: Size) -> Bool {
+  at < @events.size and any other in @written + @third_names {
+    any met in 0..@events.size {
+      contradict(Entry { word: :name(baby), crib, at }, other, @events, Size(met))
+    }
+  }
+}
+
+// Whether the entry is a name that's true of this history, as are all the player's names but any in
+// its place.
+spec fn Pencil.has_true_names_with(self, entry: Entry, history: [Nursery]) -> Bool {
+  entry.at < @events.size
+    and entry.word is :name(_)
+    and fits(@events, history)
+    and is_true(entry.word, entry.crib, history[entry.at + 1])
+    and are_names_true(
+      @written.filter(each => each.crib_at(@events, entry.at) != some(entry.crib)),
+      history,
+    )
 }

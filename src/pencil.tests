@@ -9,7 +9,7 @@ fn clash_at(place: Entry) -> Clash { Clash { word: place.word, crib: place.crib,
 
 fn pencil_with(events: [Event], written: [Entry]) -> Pencil {
   var pencil = Pencil(copy events)
-  for each in written { expect pencil.write(each) is none }
+  for each in written { expect pencil.write_or_rub_out(each) is none }
   pencil
 }
 
@@ -31,9 +31,9 @@ test "the third name is filled in, but no color is, by elimination or after a ch
 test "a color that replaces another goes as far as its own rules say" {
   var pencil =
     pencil_with([:small_talk, :changed(:wearing(:red), :blue)], [entry(:color(:green), :door, 1)])
-  expect pencil.write(entry(:color(:red), :door, 0)) is none
+  expect pencil.write_or_rub_out(entry(:color(:red), :door, 0)) is none
   expect pencil.color_in(:door, 0) == :red and pencil.color_in(:door, 1) is none
-  expect pencil.write(entry(:color(:yellow), :door, 0)) is none
+  expect pencil.write_or_rub_out(entry(:color(:yellow), :door, 0)) is none
   expect pencil.color_in(:door, each(0, 1)) == :yellow
 }
 
@@ -43,7 +43,7 @@ test "of two clashes that are as near, a refusal gives the earlier" {
     [:small_talk, muddle, muddle],
     [entry(:name(:ada), :window, 2), entry(:name(:ada), :middle, 0)],
   )
-  expect pencil.write(entry(:name(:ada), :door, 1))
+  expect pencil.write_or_rub_out(entry(:name(:ada), :door, 1))
     == Clash { word: :name(:ada), crib: :middle, at: 0 }
 }
 
@@ -55,7 +55,7 @@ test "of two clashes at one note, a refusal gives the one nearer the window" {
     [:small_talk, :changed(:in_crib(side), :red)],
     if each(true, false) { [red, green] } else { [green, red] },
   )
-  expect pencil.write(entry(:color(:green), :middle, 1))
+  expect pencil.write_or_rub_out(entry(:color(:green), :middle, 1))
     == clash_at(if side is :window { green } else { red })
 }
 
@@ -217,7 +217,7 @@ test "any writing shows and refuses just what the slow model does" (
   var rng = random.new(seed)
   for _ in 0..80 {
     written = entry(all_words[rng.below(8)], Crib.all[rng.below(3)], rng.below(night.notes.size))
-    expect pencil.write(written) == paper.press(written)
+    expect pencil.write_or_rub_out(written) == paper.press(written)
     expect all_shown(pencil) == Set.of(paper.copies.flat_map(places => places))
   }
 }
@@ -240,11 +240,11 @@ test "third names come and go as in the slow model, and none outlasts the player
       entry(all_words[rng.below(4)], Crib.all[rng.below(3)], rng.below(night.notes.size))
     }
 
-    expect pencil.write(written) == paper.press(written)
+    expect pencil.write_or_rub_out(written) == paper.press(written)
     expect all_shown(pencil) == Set.of(paper.copies.flat_map(places => places))
   }
 
-  for each in copy pencil.written { expect pencil.write(each) is none }
+  for each in copy pencil.written { expect pencil.write_or_rub_out(each) is none }
   expect all_shown(pencil).is_empty()
 }
 
@@ -259,14 +259,14 @@ test "replacing a name gives just what rubbing it out and then writing the new o
   var pencil = Pencil(events_of(night.notes)), rng = random.new(seed)
   for _ in 0..20 {
     at = rng.below(night.notes.size)
-    _ = pencil.write(entry(all_words[rng.below(3)], Crib.all[rng.below(3)], at))
+    _ = pencil.write_or_rub_out(entry(all_words[rng.below(3)], Crib.all[rng.below(3)], at))
     for crib in Crib.all {
       earlier = pencil.name_in(crib, at) else continue
       for baby in Baby.all.filter(each => each != earlier) {
         var at_once = copy pencil, in_steps = copy pencil
-        expect in_steps.write(entry(:name(earlier), crib, at)) is none
-        refusal = in_steps.write(entry(:name(baby), crib, at))
-        expect at_once.write(entry(:name(baby), crib, at)) == refusal
+        expect in_steps.write_or_rub_out(entry(:name(earlier), crib, at)) is none
+        refusal = in_steps.write_or_rub_out(entry(:name(baby), crib, at))
+        expect at_once.write_or_rub_out(entry(:name(baby), crib, at)) == refusal
         expect at_once == if refusal is none { in_steps } else { pencil }
       }
     }

@@ -39,7 +39,7 @@ pub fn show(edit game: Game, is_narrow: Bool) {
   if ui.is_pressed(:left) { game.move_pencil(-1) }
   if ui.is_pressed(:right) or ui.is_pressed(:tab) { game.move_pencil(1) }
   for at, word in words {
-    if ui.is_pressed(:char(Char('1' + u8(at)))) { game.write(word) }
+    if ui.is_pressed(:char(Char('1' + u8(at)))) { game.write_or_rub_out(word) }
   }
 }
 
