@@ -154,27 +154,36 @@ fn replaces(entry: Entry, earlier: Entry, events: [Event]) -> Bool {
   are_same_kind(entry.word, earlier.word) and earlier.crib_at(events, entry.at) == some(entry.crib)
 }
 
-// The third name may go further than the other two, and meet its baby in another crib. Then it's
-// left out.
+// Adds the third name at this note, if there is one. It may go further than the other two, and meet
+// its baby in another crib. Then it's left out.
 fn Pencil.fill_in(edit self, at: Size) {
   require at < @events.size
+
+  // No third name is left to type, unless it would be refused. The `prove` steps below never run.
+  // They show that this holds however the function ends.
   claim every baby: Baby, crib: Crib {
     if @leaves_only(baby, crib, at) { @is_in_the_way_of(baby, crib, at) }
   }
 
   entries = @written + @third_names
   third = third_name(entries, at, @events) else return
+
+  // The only name that could be left to type is the one that was just found.
   prove every baby: Baby, crib: Crib {
     if @leaves_only(baby, crib, at) { third == Entry { word: :name(baby), crib, at } }
   }
 
   if clashes.find(third, entries, @events).first() is some(clash) {
+    // That name is left out, but the clash shows that an entry is in its way.
     prove any other in entries { is_clash(clash, third, other, @events) }
     prove third.word is :name(baby) and @is_in_the_way_of(baby, third.crib, at)
     return
   }
 
   @third_names.push(third)
+
+  // The third name now shows, and so does all that showed before. So every baby has a crib, and no
+  // name is left to type.
   prove is_among(@third_names, third.word, third.crib, at, @events)
   prove @shows(third.word, third.crib, at)
   prove every word: Word, crib: Crib {
