@@ -11,13 +11,25 @@ import ./wording
 const before_first = "Nothing came before."
 const after_last = "Then it was morning."
 
-// What a panel needs besides the notes' words: its border, an open note's two headings and two
-// separators, and across it the border, the padding or the scroll bar, and a note's number, time
-// and parent.
+// The rows that a panel needs besides the notes: its border, and an open note's two headings and
+// two separators.
 const border_rows = 2
 const heading_rows = 4
-const columns_beside_open_words = 21
-const columns_beside_listed_words = 20
+
+// The columns that it needs besides a note's words. The stamp is the note's number, time and
+// parent, as in "*12  1:21 am Mom ". The list has a scroll bar, and an open note has padding on
+// each side.
+const stamp_columns = 17
+const border_columns = 2
+const scroll_bar_columns = 1
+const open_padding = 1
+const columns_beside_listed_words = border_columns + stamp_columns + scroll_bar_columns
+const columns_beside_open_words = border_columns + stamp_columns + 2 * open_padding
+
+// An open note's panel has this many rows at 80 by 24, where two neighbors on each side fit unless
+// all five notes wrap. In a shorter panel they'd fit less often, and would come and go as the
+// player steps through the night, so it keeps to one even where there's room for two.
+const roomy_rows = 15
 
 // At 50 columns the longest note takes three rows, or two if it runs on under its number.
 pub fn usual_height(is_narrow: Bool) -> Size { rows_beside_list(is_narrow) + 3 }
@@ -103,14 +115,15 @@ fn note_list(edit game: Game, columns: Size, room: Int) {
 fn open_note(edit game: Game, columns: Size, rows: Int, is_narrow: Bool) {
   at = game.bookmark
   room = rows - border_rows
+  is_roomy = not is_narrow and rows >= roomy_rows
   must_scroll = rows_around(game, 1, columns) > room
   advice = if must_scroll { "PgDn for more" } else { "Esc goes back" }
   ui.panel(
     "Note {at + 1} of {game.notes().size} · {advice}",
     height: :fill,
-    padding: (1, 0),
+    padding: (open_padding, 0),
     () => {
-      if not is_narrow and rows >= 15 and rows_around(game, 2, columns) + heading_rows <= room {
+      if is_roomy and rows_around(game, 2, columns) + heading_rows <= room {
         with_headings(game, 2)
       } else if rows_around(game, 1, columns) + heading_rows <= room {
         with_headings(game, 1)
@@ -177,7 +190,7 @@ fn rows_of(note: Note, columns: Int) -> Size {
 fn note_row(game: Game, at: Size, runs_on: Bool = false) {
   note = game.notes()[at]
   (star, number_style) = if game.is_in_hint(at) { ("*", key_style) } else { ("", faint) }
-  heading: List<Run> = [
+  stamp: List<Run> = [
     Run { text: "{star}{at + 1}".pad_start(3), style: number_style },
     Run { text: " {wording.clock(note.time).pad_start(8)} " },
     Run { text: note.parent.title, style: faint },
@@ -185,9 +198,9 @@ fn note_row(game: Game, at: Size, runs_on: Bool = false) {
   ]
 
   words = with_clues_marked(wording.words(note))
-  if runs_on { return ui.styled_text(heading + words) }
+  if runs_on { return ui.styled_text(stamp + words) }
   ui.row(() => {
-    ui.styled_text(heading, wraps: false, width: :fixed(17))
+    ui.styled_text(stamp, wraps: false, width: :fixed(stamp_columns))
     ui.styled_text(words, width: :fill)
   })
 }

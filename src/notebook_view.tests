@@ -74,6 +74,14 @@ test "an open note's neighbors fit at every width, whatever the status says" {
   }
 }
 
+test "an open note has two neighbors on each side from 78 by 24 up, and otherwise one" {
+  (size, neighbors) =
+    each(((78, 24), 2), ((80, 24), 2), ((80, 23), 1), ((96, 23), 1), ((77, 40), 1))
+  for at, frame in open_each(restless_1, size) {
+    expect notes_on(frame.text()).size == min(at, neighbors) + 1 + min(23 - at, neighbors)
+  }
+}
+
 test "neighbors that only just fit are shown whole" {
   var game = Game.deal(:sleepless, 0)
   game.select_row(20)
