@@ -8,7 +8,7 @@ import terminal
 import extra/term_ui as ui
 import ./dealer { Level }
 import ./game { Game, random_nights }
-import ./view
+import ./keyboard
 import ./window { Window }
 
 // Read two sleepy parents' notes, and work out which triplet is in which crib.
@@ -25,9 +25,11 @@ const time_to_stop = 5s
 // Takes over the terminal, runs the view until it ends, and then puts the terminal back.
 fn run_on_screen(edit window: Window) -> ui.Ending {
   (ending, received) = terminal.full_screen(time_to_stop, screen => with ScreenIo = screen.io() {
-    ui.run(edit window, view.options, (edit draft, edit provider) => with ui.View = edit provider {
-      draft.show()
-    })
+    ui.run(
+      edit window,
+      keyboard.options,
+      (edit draft, edit provider) => with ui.View = edit provider { draft.show() },
+    )
   })
 
   // If a signal stopped the program, it exits by that signal once main has returned.

@@ -2,6 +2,7 @@
 import extra/term_ui as ui
 import extra/tui { Frame }
 import ./game { Game }
+import ./keyboard
 import ./nursery { Baby }
 import ./view
 
@@ -39,7 +40,7 @@ pub fn render(edit session: ui.Session, edit game: Game) -> Frame {
 pub fn play(take game: Game, groups: [Str], size: (Int, Int) = (80, 24)) -> Frame {
   var session = ui.Session.new(size)
   for keys in groups {
-    session.send_keys(keys, uses_alt: view.options.uses_alt)
+    session.send_keys(keys, uses_alt: keyboard.options.uses_alt)
     _ = render(edit session, edit game)
   }
 

@@ -10,10 +10,6 @@ import ./sheet_view
 import ./status { Status }
 import ./style { faint, strong }
 
-// The game has no Alt keys. tmux or a slow link may send Esc along with the next key, and that pair
-// has to count as two keys.
-pub const options = ui.Options { uses_alt: false }
-
 // Below this width, the four cards don't fit side by side.
 const narrow_below = 78
 
