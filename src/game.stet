@@ -79,7 +79,7 @@ pub fn Game.notes(self) -> [Note] { @puzzle.notes }
 pub spec fn Game.is_listed(self, at: Int) -> Bool {
   0 <= at < @puzzle.notes.size
     and if @shows_hint and @hint is some(hint) {
-      any each in hint.notes { each == at }
+      any each in hint.note_positions { each == at }
     } else {
       is_wanted(@filter, @puzzle.notes[at])
     }
@@ -101,7 +101,11 @@ pub fn Game.shown(self) -> List<Size> {
   claim every at in 0..@puzzle.notes.size { result.has(at) == @is_listed(at) }
   claim (every at in result { at < @puzzle.notes.size }) and is_rising(result)
 
-  if @shows_hint and @hint is some(hint) { hint.notes } else { @filter.apply(@puzzle.notes) }
+  if @shows_hint and @hint is some(hint) {
+    hint.note_positions
+  } else {
+    @filter.apply(@puzzle.notes)
+  }
 }
 
 // The selected row is the bookmark's, or else the next one that's shown, or else the last.
@@ -273,7 +277,7 @@ pub fn Game.ask_for_hint(edit self) {
     @is_solved() and @hints_taken == old @hints_taken
   } else {
     @hint is some(hint)
-      and @shown() == hint.notes
+      and @shown() == hint.note_positions
       and not @is_open
       and @verdict is none
       and @passing_message is none
@@ -287,7 +291,7 @@ pub fn Game.ask_for_hint(edit self) {
   hint = @hint else hints.find(@puzzle, @sheet) else return @hand_in()
   if @hint is none { @hints_taken += 1 }
   @cursor = possibilities.find(hint.rules_out) else panic("every possibility is listed")
-  @bookmark = hint.notes[0]
+  @bookmark = hint.note_positions[0]
   @hint = hint
   @shows_hint = true
   @filter = Filter {}
@@ -296,7 +300,9 @@ pub fn Game.ask_for_hint(edit self) {
   @passing_message = none
 }
 
-pub fn Game.is_in_hint(self, at: Size) -> Bool { @hint is some(hint) and hint.notes.has(at) }
+pub fn Game.is_in_hint(self, at: Size) -> Bool {
+  @hint is some(hint) and hint.note_positions.has(at)
+}
 
 pub fn Game.toggle_pencil(edit self) {
   // Every entry is kept, and so are the marks, the hint and both cursors.

@@ -8,19 +8,19 @@ import ./sheet { Possibility, Sheet, possibilities }
 import ./solver { fits_chosen }
 import ./threads
 
-// `notes` are positions in the night, in order.
-pub data Hint { rules_out: Possibility, notes: List<Size> }
+// The positions count through the whole night, and are in order.
+pub data Hint { rules_out: Possibility, note_positions: List<Size> }
 
 // What a player may rely on in any hint about this night.
 pub spec fn is_sound(hint: Hint, night: Puzzle) -> Bool {
   // It's never about the truth.
   hint.rules_out.baby != night.answer(hint.rules_out.question)
     // It points to notes that exist, in order.
-    and (every at in hint.notes { at < night.notes.size })
-    and is_rising(hint.notes)
+    and (every at in hint.note_positions { at < night.notes.size })
+    and is_rising(hint.note_positions)
     // **Its notes rule the possibility out,** whichever of the other notes are believed.
     and every history: List<Nursery> {
-      if fits_chosen(events_of(night.notes), hint.notes, history) {
+      if fits_chosen(events_of(night.notes), hint.note_positions, history) {
         hint.rules_out.question.answer(history[night.notes.size]) != hint.rules_out.baby
       }
     }
@@ -44,7 +44,7 @@ pub fn find(night: Puzzle, answers: Sheet) -> Hint? {
     panic("the hint's notes don't rule out {target}")
   }
 
-  Hint { rules_out: target, notes: chosen }
+  Hint { rules_out: target, note_positions: chosen }
 }
 
 // Drops each note that isn't needed. What's left depends on the order, so this tries both ends.

@@ -242,7 +242,7 @@ fn expect_nothing_cut(frame: Frame, game: Game) {
   } else if game.passing_message is none and game.hint is some(hint) {
     (_, some(status)) = words.cut_text("╯ Note") else panic("there's no hint in {screen}")
     expect status.split_in(ascii_set(" ,")).filter_map(word => word.to_int())
-      == hint.notes.map(at => at + 1)
+      == hint.note_positions.map(at => at + 1)
     expect status.contains("When you see why, cross {hint.rules_out.baby.title} out.")
   }
 

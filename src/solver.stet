@@ -3,46 +3,46 @@ import ./events { Event, allows }
 import ./nursery { Baby, Color, Nursery, Occupant }
 
 // A history is the nursery before the first note, and then after each one.
-pub spec fn fits(notes: [Event], history: [Nursery]) -> Bool {
-  history.size == notes.size + 1
-    and every i in 0..notes.size { allows(notes[i], history[i], history[i + 1]) }
+pub spec fn fits(events: [Event], history: [Nursery]) -> Bool {
+  history.size == events.size + 1
+    and every i in 0..events.size { allows(events[i], history[i], history[i + 1]) }
 }
 
 // Like `fits`, but only the notes at the positions in `chosen` are sure. Each of the others may or
 // may not have happened.
-pub spec fn fits_chosen(notes: [Event], chosen: [Size], history: [Nursery]) -> Bool {
-  history.size == notes.size + 1 and every i in 0..notes.size {
-    allows(notes[i], history[i], history[i + 1])
+pub spec fn fits_chosen(events: [Event], chosen: [Size], history: [Nursery]) -> Bool {
+  history.size == events.size + 1 and every i in 0..events.size {
+    allows(events[i], history[i], history[i + 1])
       or (not chosen.has(i) and history[i + 1] == history[i])
   }
 }
 
-pub fn mornings(notes: [Event], chosen: [Size]) -> Set<Nursery> {
+pub fn mornings(events: [Event], chosen: [Size]) -> Set<Nursery> {
   // No way that the night could have gone is overlooked.
   claim every history: List<Nursery> {
-    if fits_chosen(notes, chosen, history) { result.has(history[notes.size]) }
+    if fits_chosen(events, chosen, history) { result.has(history[events.size]) }
   }
 
   var possible = every_nursery()
-  for at, note in notes {
+  for at, event in events {
     invariant every history: List<Nursery> {
-      if fits_chosen(notes, chosen, history) { possible.has(history[at]) }
+      if fits_chosen(events, chosen, history) { possible.has(history[at]) }
     }
 
-    next = after_note(note, possible)
+    next = after_event(event, possible)
     possible = if chosen.has(at) { next } else { next.union(possible) }
   }
 
   possible
 }
 
-fn after_note(note: Event, possible: Set<Nursery>) -> Set<Nursery> {
+fn after_event(event: Event, possible: Set<Nursery>) -> Set<Nursery> {
   claim every before: Nursery, after: Nursery {
-    if possible.has(before) and allows(note, before, after) { result.has(after) }
+    if possible.has(before) and allows(event, before, after) { result.has(after) }
   }
 
   var next = Set<Nursery>()
-  for before in possible { next.extend(note.outcomes(before)) }
+  for before in possible { next.extend(event.outcomes(before)) }
   next
 }
 

@@ -1,10 +1,10 @@
 import ./events { positions }
 import ./nursery { Crib }
 
-fn mornings_after(notes: [Event]) -> Set<Nursery> { mornings(notes, positions(notes)) }
+fn mornings_after(events: [Event]) -> Set<Nursery> { mornings(events, positions(events)) }
 
-fn babies_in(crib: Crib, notes: [Event]) -> Set<Baby> {
-  Set.of(mornings_after(notes).map(morning => morning.at(crib).baby))
+fn babies_in(crib: Crib, events: [Event]) -> Set<Baby> {
+  Set.of(mornings_after(events).map(morning => morning.at(crib).baby))
 }
 
 test "with no notes, anything is possible" {
@@ -13,9 +13,9 @@ test "with no notes, anything is possible" {
 }
 
 test "a name follows a baby through a move" {
-  notes: List<Event> = [:recognized(:in_crib(:window), :ada), :swapped(:window, :door)]
-  expect babies_in(:door, notes) == Set.of([Baby.ada])
-  expect babies_in(:window, notes) == Set.of([Baby.bo, Baby.cleo])
+  events: List<Event> = [:recognized(:in_crib(:window), :ada), :swapped(:window, :door)]
+  expect babies_in(:door, events) == Set.of([Baby.ada])
+  expect babies_in(:window, events) == Set.of([Baby.bo, Baby.cleo])
 }
 
 test "a muddle loses a baby, and a sleeper finds them again" {
@@ -29,22 +29,22 @@ test "a muddle loses a baby, and a sleeper finds them again" {
 }
 
 test "a later name says who had the bottle" {
-  notes: List<Event> = [
+  events: List<Event> = [
     :bottle(:in_crib(:middle)),
     :shifted(:toward_door),
     :recognized(:in_crib(:door), :cleo),
   ]
-  expect Set.of(mornings_after(notes).map(morning => morning.bottle)) == Set.of([Baby.cleo])
+  expect Set.of(mornings_after(events).map(morning => morning.bottle)) == Set.of([Baby.cleo])
 }
 
 test "notes that put a baby in two places allow nothing" {
-  notes: List<Event> = [:recognized(:in_crib(:window), :bo), :recognized(:in_crib(:door), :bo)]
-  expect mornings_after(notes).is_empty()
+  events: List<Event> = [:recognized(:in_crib(:window), :bo), :recognized(:in_crib(:door), :bo)]
+  expect mornings_after(events).is_empty()
 }
 
 test "a note that isn't chosen may or may not have happened" {
-  notes: List<Event> = [:recognized(:in_crib(:window), :ada), :swapped(:window, :door)]
-  possible = mornings(notes, [0])
+  events: List<Event> = [:recognized(:in_crib(:window), :ada), :swapped(:window, :door)]
+  possible = mornings(events, [0])
   expect possible.any(morning => morning.window.baby == :ada)
   expect possible.any(morning => morning.door.baby == :ada)
   expect not possible.any(morning => morning.middle.baby == :ada)

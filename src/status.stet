@@ -71,7 +71,7 @@ fn congratulations(game: Game) -> Text {
 
 fn explain(hint: Hint) -> Text {
   name = hint.rules_out.baby.title
-  numbers = hint.notes.map(at => "{at + 1}")
+  numbers = hint.note_positions.map(at => "{at + 1}")
   last = numbers.size - 1
   subject = if last == 0 {
     "Note {numbers[0]} rules"

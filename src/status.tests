@@ -51,8 +51,8 @@ test "so does a wrong answer, and a resize isn't a key" {
 fn expect_whole_hints(take game: Game) {
   for _ in 0..8 {
     game.ask_for_hint()
-    Hint { rules_out, notes } = game.hint else panic("the hints ran out")
-    numbers = notes.map(at => at + 1)
+    Hint { rules_out, note_positions } = game.hint else panic("the hints ran out")
+    numbers = note_positions.map(at => at + 1)
     place = ["window crib", "middle crib", "door crib", "early bottle"][Int(rules_out.question)]
     name = rules_out.baby.title
     for columns in [50, 77, 78, 96] {

@@ -26,13 +26,13 @@ pub type Threads {
 
 // Relies only on the notes at the positions in `chosen`. A thread breaks at any other note that
 // might have disturbed it.
-pub fn follow(notes: [Event], chosen: [Size]) -> Threads {
+pub fn follow(events: [Event], chosen: [Size]) -> Threads {
   var threads = Threads {}
   threads.lose_track_of(Crib.all)
   for sleeper in Color.all { threads.sleepers[Int(sleeper)] = threads.start() }
   threads.bottle = threads.start()
-  for at, note in notes {
-    if chosen.has(at) { threads.read(note) } else { threads.skip(note) }
+  for at, event in events {
+    if chosen.has(at) { threads.read(event) } else { threads.skip(event) }
   }
 
   while threads.narrow() {}
@@ -72,8 +72,8 @@ fn Threads.lose_track_of(edit self, cribs: [Crib]) {
   @trios.push(@cribs)
 }
 
-fn Threads.read(edit self, note: Event) {
-  match note {
+fn Threads.read(edit self, event: Event) {
+  match event {
     :recognized(sign, baby) => @suspects[@thread_of(sign)].retain(suspect => suspect == baby)
     :mistaken(sign, baby) => @suspects[@thread_of(sign)].retain(suspect => suspect != baby)
     :spotted(crib, sleeper) =>
@@ -88,8 +88,8 @@ fn Threads.read(edit self, note: Event) {
   }
 }
 
-fn Threads.skip(edit self, note: Event) {
-  match note {
+fn Threads.skip(edit self, event: Event) {
+  match event {
     :changed(_, sleeper) => @sleepers[Int(sleeper)] = @start()
     :swapped(one, other) | :muddled(one, other) => @lose_track_of([one, other])
     :shifted(_) => @lose_track_of(Crib.all)
