@@ -107,9 +107,9 @@ fn invent(kind: Kind, now: Nursery, edit rng: Rng) -> Event {
     :muddle => :muddled(others[0], others[1])
     :talk => :small_talk
     :bottle => {
-      hungry = Crib.all.first_where(each => now.at(each).baby == now.bottle)
+      fed_crib = Crib.all.first_where(each => now.at(each).baby == now.bottle)
         else panic("every baby is in a crib")
-      :bottle(sign_of(hungry, now, edit rng))
+      :bottle(sign_of(fed_crib, now, edit rng))
     }
   }
 }

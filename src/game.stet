@@ -164,20 +164,20 @@ pub fn Game.open_note(edit self) {
 pub fn Game.close_note(edit self) { @is_open = false }
 
 // An open note steps through the whole night, whatever the filter hides.
-pub fn Game.open_earlier(edit self) {
+pub fn Game.step_earlier(edit self) {
   claim @bookmark == max(old @bookmark - 1, 0)
 
   if @bookmark > 0 { @bookmark -= 1 }
 }
 
-pub fn Game.open_later(edit self) {
+pub fn Game.step_later(edit self) {
   claim if @is_open { @bookmark == min(old @bookmark + 1, @puzzle.notes.size - 1) }
 
   if @bookmark + 1 < @puzzle.notes.size { @bookmark += 1 }
 }
 
-pub fn Game.open_first(edit self) { @bookmark = 0 }
-pub fn Game.open_last(edit self) { @bookmark = @puzzle.notes.size - 1 }
+pub fn Game.jump_to_first(edit self) { @bookmark = 0 }
+pub fn Game.jump_to_last(edit self) { @bookmark = @puzzle.notes.size - 1 }
 
 pub fn Game.under_cursor(self) -> Possibility { possibilities[@cursor] }
 
@@ -196,7 +196,8 @@ pub fn Game.choose(edit self) {
   @set_sheet(marked)
 }
 
-pub fn Game.cross_out(edit self) {
+// Crosses out the name under the cursor, or brings it back.
+pub fn Game.toggle_cross(edit self) {
   claim differ_only_in(@under_cursor().question, @sheet, old @sheet)
   claim @verdict is none and @passing_message is none
 

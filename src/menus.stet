@@ -8,7 +8,7 @@ const rules = """
   Every note is true, and every move and change of clothes is written down. There's one sleeper of each color, and just one baby had the bottle. Find a name, and follow that baby by crib or by sleeper. When a parent isn't sure who went back where, the sleepers still know. You never need to guess.
   """
 
-const keys: List<(Text, Text)> = [
+const help_rows: List<(Text, Text)> = [
   ("↑ ↓", "Move through the notes. So do Home and End. PgUp and PgDn scroll."),
   ("Enter", "Open a note, to see what came just before and after."),
   ("c s h p", "Narrow by crib, sleeper, hour or parent. Capitals go back."),
@@ -36,7 +36,7 @@ const pencil_rules = """
   An entry is refused if it would put a name or a color in two cribs, or two colors in one. The pencil never says whether you're right.
   """
 
-const pencil_keys: List<(Text, Text)> = [
+const pencil_help_rows: List<(Text, Text)> = [
   ("← → Tab", "Move to another crib."),
   ("1 2 3", "Pencil in Ada, Bo or Cleo, in place of any other name."),
   (
@@ -52,8 +52,8 @@ const pencil_keys: List<(Text, Text)> = [
 ]
 
 // Each of these returns true when the player closes it.
-pub fn help() -> Bool { help_page("How to play", rules, keys) }
-pub fn pencil_help() -> Bool { help_page("The pencil", pencil_rules, pencil_keys) }
+pub fn help() -> Bool { help_page("How to play", rules, help_rows) }
+pub fn pencil_help() -> Bool { help_page("The pencil", pencil_rules, pencil_help_rows) }
 
 fn help_page(title: Str, introduction: Str, actions: [(Text, Text)]) -> Bool {
   ui.panel("{title} · Esc goes back", height: :fill, padding: (1, 0), () => {

@@ -39,7 +39,8 @@ fn is_true(sentence: Str, key: Str, at: Size, crosses: Str, choice: Str) -> Bool
 
 test "Space and x do what the help says, whatever has been crossed out or chosen" {
   (key, name) = each((" ", "Space"), ("x", "x"))
-  (_, action) = keys.first_where(row => row.0.words().has(name)) else panic("{name} has no help")
+  (_, action) =
+    help_rows.first_where(row => row.0.words().has(name)) else panic("{name} has no help")
   at = each(0..3)
   crosses = [each("", "x"), each("", "x"), each("", "x")].join(right) + right.repeat(10)
   choice = each("", keys_to_choose([each(Baby.all)]) + "\t\t\t")
@@ -60,7 +61,7 @@ const keys_through_the_notes: List<(Text, Text, Bool)> = [
 ]
 
 test "a key moves through the notes, open or not, unless the help says that it scrolls" {
-  (arrows, action) = keys[0]
+  (arrows, action) = help_rows[0]
   (name, key, goes_later) = each(keys_through_the_notes)
   sentence = "{arrows} {action}".split_text(". ")
       .first_where(each => each.split_in(ascii_set(" ,.")).has(name))
@@ -79,7 +80,8 @@ test "a key moves through the notes, open or not, unless the help says that it s
 }
 
 test "each help is whole at 80 by 24" {
-  (opening, introduction, actions) = each(("?", rules, keys), ("w?", pencil_rules, pencil_keys))
+  (opening, introduction, actions) =
+    each(("?", rules, help_rows), ("w?", pencil_rules, pencil_help_rows))
   shown = screen_after(short_game, [opening]).replace("│", " ").words().list().join(" ")
   written = "{introduction} {actions.map(((key, action)) => "{key} {action}").join(" ")}"
   expect shown.contains(written.words().list().join(" "))

@@ -136,10 +136,10 @@ fn open_note(edit game: Game, columns: Size, rows: Int, is_narrow: Bool) {
     },
   )
 
-  if ui.is_pressed(:up) { game.open_earlier() }
-  if ui.is_pressed(:down) { game.open_later() }
-  if ui.is_pressed(:home) { game.open_first() }
-  if ui.is_pressed(:end) { game.open_last() }
+  if ui.is_pressed(:up) { game.step_earlier() }
+  if ui.is_pressed(:down) { game.step_later() }
+  if ui.is_pressed(:home) { game.jump_to_first() }
+  if ui.is_pressed(:end) { game.jump_to_last() }
   if ui.is_pressed(:escape) or ui.is_pressed(:enter) { game.close_note() }
 }
 

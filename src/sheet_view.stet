@@ -38,7 +38,7 @@ pub fn show(edit game: Game, is_narrow: Bool) {
   if ui.is_pressed(:right) { game.move_cursor(1) }
   if ui.is_pressed(:tab) { game.move_cursor(Baby.all.size) }
   if ui.is_pressed(:char(' ')) { game.choose() }
-  if ui.is_pressed(:char('x')) { game.cross_out() }
+  if ui.is_pressed(:char('x')) { game.toggle_cross() }
 }
 
 fn card(game: Game, question: Question) {

@@ -64,7 +64,7 @@ fn expect_whole_hints(take game: Game) {
       expect status.contains(" out {name} for the {place}. When you see why, cross {name} out.")
     }
 
-    game.cross_out()
+    game.toggle_cross()
   }
 }
 
