@@ -109,12 +109,10 @@ fn Paper.copied_out(self, written: Entry) -> List<Entry> {
 
 fn is_color(word: Word) -> Bool { word is :color(_) }
 
-fn Paper.write(edit self, written: Entry) -> Clash? {
-  if @copies.any(places => places.has(written)) {
-    @copies.retain(places => not places.has(written))
-    return none
-  }
+fn Paper.has(self, place: Entry) -> Bool { @copies.any(places => places.has(place)) }
 
+// Adds the entry's copy in place of any of its kind, unless something else is in its way.
+fn Paper.copy_in(edit self, written: Entry) -> Clash? {
   others = @copies.filter(
     places => not places.any(
       each => each.at == written.at
@@ -141,6 +139,11 @@ fn Paper.write(edit self, written: Entry) -> Clash? {
   none
 }
 
+fn Paper.rub_out(edit self, place: Entry) {
+  @copies.retain(places => not places.has(place))
+  @redo_third_names()
+}
+
 // Rubs out all the third names, and copies back each that has two other names beside it somewhere.
 fn Paper.redo_third_names(edit self) {
   var waiting = @third_names.filter(places => @copies.has(places))
@@ -156,37 +159,39 @@ fn Paper.redo_third_names(edit self) {
   }
 }
 
-// To replace a name, the player rubs it out and then writes the new one, on a spare sheet.
-fn Paper.press(edit self, written: Entry) -> Clash? {
-  var spare = copy self
-  for baby in Baby.all {
-    earlier = entry(:name(baby), written.crib, written.at)
-    is_there = @copies.any(places => places.has(earlier))
-    if is_there and earlier != written and not is_color(written.word) { _ = spare.mark(earlier) }
-  }
-
-  if spare.mark(written) is some(clash) { return clash }
-  self = spare
-  none
-}
-
-// After a name goes in, the player looks along that note, and tries the last baby in the last crib.
-fn Paper.mark(edit self, written: Entry) -> Clash? {
-  if @write(written) is some(clash) { return clash }
-  @redo_third_names()
-  names = @copies
-    .flat_map(places => places)
-    .filter(each => each.at == written.at and not is_color(each.word))
-  if names.size != 2 or not names.has(written) { return none }
+// The player looks along the note, and tries the last baby in the last crib.
+fn Paper.try_third_name(edit self, at: Size) {
+  names =
+    @copies.flat_map(places => places).filter(each => each.at == at and not is_color(each.word))
+  if names.size != 2 { return }
   for baby in Baby.all {
     for crib in Crib.all {
       if names.all(each => each.word != :name(baby) and each.crib != crib) {
-        third = entry(:name(baby), crib, written.at)
-        if @write(third) is none { @third_names.push(@copied_out(third)) }
+        third = entry(:name(baby), crib, at)
+        if @copy_in(third) is none { @third_names.push(@copied_out(third)) }
       }
     }
   }
+}
 
+// All that one digit does. To replace a name, the player rubs it out and then writes the new one,
+// on a spare sheet.
+fn Paper.press_digit(edit self, written: Entry) -> Clash? {
+  if @has(written) {
+    @rub_out(written)
+    return none
+  }
+
+  if is_color(written.word) { return @copy_in(written) }
+  var spare = copy self
+  for baby in Baby.all {
+    earlier = entry(:name(baby), written.crib, written.at)
+    if @has(earlier) { spare.rub_out(earlier) }
+  }
+
+  if spare.copy_in(written) is some(clash) { return clash }
+  spare.try_third_name(written.at)
+  self = spare
   none
 }
 
@@ -205,21 +210,34 @@ fn all_shown(pencil: Pencil) -> Set<Entry> {
 const all_words: List<Word> =
   Baby.all.map(baby => Word.name(baby)) + Color.all.map(color => Word.color(color))
 
-// Ties and double clashes need a crowded page, so each run writes a good many entries.
+fn random_entry(words: [Word], pencil: Pencil, edit rng: random.Rng) -> Entry {
+  entry(words[rng.below(words.size)], Crib.all[rng.below(3)], rng.below(pencil.events.size))
+}
+
+// Writes each entry that `next` gives, with the pencil and on paper, and returns the pencil. Ties
+// and double clashes need a crowded page, so it writes a good many.
+fn expect_same_as_paper(notes: [Note], next: fn(Pencil) -> Entry) -> Pencil {
+  var pencil = Pencil(events_of(notes)), paper = Paper { notes: copy notes }
+  for _ in 0..80 {
+    written = next(pencil)
+    expect pencil.write_or_rub_out(written) == paper.press_digit(written)
+    expect all_shown(pencil) == Set.of(paper.copies.flat_map(places => places))
+  }
+
+  pencil
+}
+
 test "any writing shows and refuses just what the slow model does" (
   level: Level,
   number: Size,
   seed: Size,
 ) {
   set_time_limit(120s)
-  night = dealer.deal(level, number)
-  var pencil = Pencil(events_of(night.notes)), paper = Paper { notes: night.notes }
   var rng = random.new(seed)
-  for _ in 0..80 {
-    written = entry(all_words[rng.below(8)], Crib.all[rng.below(3)], rng.below(night.notes.size))
-    expect pencil.write_or_rub_out(written) == paper.press(written)
-    expect all_shown(pencil) == Set.of(paper.copies.flat_map(places => places))
-  }
+  _ = expect_same_as_paper(
+    dealer.deal(level, number).notes,
+    page => random_entry(all_words, page, edit rng),
+  )
 }
 
 // Three quarters of these are names, and a third of the time one that shows is rubbed out.
@@ -229,20 +247,15 @@ test "third names come and go as in the slow model, and none outlasts the player
   seed: Size,
 ) {
   set_time_limit(120s)
-  night = dealer.deal(level, number)
-  var pencil = Pencil(events_of(night.notes)), paper = Paper { notes: night.notes }
   var rng = random.new(seed)
-  for _ in 0..80 {
-    showing = all_shown(pencil).keys()
-    written = if rng.below(3) == 0 and not showing.is_empty() {
+  var pencil = expect_same_as_paper(dealer.deal(level, number).notes, page => {
+    showing = all_shown(page).keys()
+    if rng.below(3) == 0 and not showing.is_empty() {
       showing[rng.below(showing.size)]
     } else {
-      entry(all_words[rng.below(4)], Crib.all[rng.below(3)], rng.below(night.notes.size))
+      random_entry(all_words[..4], page, edit rng)
     }
-
-    expect pencil.write_or_rub_out(written) == paper.press(written)
-    expect all_shown(pencil) == Set.of(paper.copies.flat_map(places => places))
-  }
+  })
 
   for each in copy pencil.written { expect pencil.write_or_rub_out(each) is none }
   expect all_shown(pencil).is_empty()
