@@ -39,10 +39,11 @@ test "a name and a color each go as far as they can" {
   )
 }
 
-fn purple_thread(name: Str) -> List<Stretch> {
-  text = "{name} in purple"
+// The route of the baby who is in neither muddle, and so can be followed all night.
+fn long_thread(name: Str, color: Str = "?") -> List<Stretch> {
+  text = "{name} in {color}"
   [
-    (:middle, 1, 2, "{name} in ?"),
+    (:middle, 1, 2, "{name} in ?"),  // A color stops at the change in note 3.
     (:middle, 3, 3, text),
     (:door, 4, 14, text),
     (:middle, 15, 20, text),
@@ -54,9 +55,9 @@ fn purple_thread(name: Str) -> List<Stretch> {
 test "an entry can be replaced or rubbed out wherever it shows" {
   bo = "w{note(10)}{left}28"
   ada = "{note(24)}{right}1"
-  expect_whole_night([bo], purple_thread("Bo"))
-  expect_whole_night([bo, ada], purple_thread("Ada"))
-  expect_whole_night([bo, ada, note(1), right, "1"], purple_thread("?"))
+  expect_whole_night([bo], long_thread("Bo", "purple"))
+  expect_whole_night([bo, ada], long_thread("Ada", "purple"))
+  expect_whole_night([bo, ada, note(1), right, "1"], long_thread("?", "purple"))
 }
 
 test "an entry goes through the notes that the list hides, and an empty list shows the morning" {
@@ -291,17 +292,6 @@ test "a refusal covers a hint's words for one key, and moves nothing else" {
 const two_names = "w{note(9)}3{right}1"
 const cleo_at_9: Stretch = (:window, 7, 13, "Cleo in ?")
 const ada_at_9: Stretch = (:middle, 7, 13, "Ada in ?")
-
-fn long_thread(name: Str) -> List<Stretch> {
-  text = "{name} in ?"
-  [
-    (:middle, 1, 3, text),
-    (:door, 4, 14, text),
-    (:middle, 15, 20, text),
-    (:door, 21, 22, text),
-    (:window, 23, 24, text),
-  ]
-}
 
 const cleo_at_18: List<Stretch> = [(:window, 14, 20, "Cleo in ?"), (:middle, 21, 24, "Cleo in ?")]
 
