@@ -39,6 +39,11 @@ fn shows_neighbors(frame: Frame, game: Game, at: Size) -> Bool {
   panel_text(frame).replace(" Just after ", " ").contains("{before} {in_full(game, at)} {after}")
 }
 
+// The window never shows the game in fewer than 16 rows. But a long hint takes rows from an open
+// note's panel, and a screen this short stands in for that, on any night. It leaves the panel as
+// short as the longest hint does, or one row shorter still.
+const squeezed_rows = 14
+
 // Opens the first note, steps through the night, and returns the screen at each note.
 fn open_each(take game: Game, size: (Int, Int)) -> List<Frame> {
   var session = ui.Session.new(size), frames = List<Frame>()
@@ -59,8 +64,17 @@ fn expect_neighbors(game: Game, size: (Int, Int)) {
 }
 
 test "an open note shows the whole of both neighbors, on a narrow or short screen too" {
-  size =
-    each((50, 24), (50, 40), (64, 22), (77, 20), (78, 17), (80, 20), (80, 24), (96, 14), (200, 60))
+  size = each(
+    (50, 24),
+    (50, 40),
+    (64, 22),
+    (77, 20),
+    (78, 17),
+    (80, 20),
+    (80, 24),
+    (96, squeezed_rows),
+    (200, 60),
+  )
   expect_neighbors(each(wordy_game(), Game.deal(:sleepless, 1)), size)
 }
 
@@ -102,7 +116,7 @@ test "an open note says to press Page Down just when part of a neighbor is out o
 ) {
   set_time_limit(120s)
   game = Game.deal(level, number)
-  for rows in 14..=22 {
+  for rows in squeezed_rows..=22 {
     for at, frame in open_each(game, (columns, rows)) {
       expect frame.text().contains("PgDn for more") != shows_neighbors(frame, game, at)
     }
@@ -138,7 +152,7 @@ test "Home and End open the night's ends from any note, at any size, and the pag
 test "on a screen that's too short for the neighbors, Page Down reaches the rest" {
   var game = wordy_game()
   game.select_row(10)
-  size = each((50, 15), (50, 20), (80, 14), (80, 16))
+  size = each((50, squeezed_rows + 1), (50, 20), (80, squeezed_rows), (80, 16))
   top = panel_text(play(game, ["\r"], size))
   expect top.contains("PgDn for more ╮ {in_full(game, 9)}")
   expect panel_text(play(game, ["\r", page_down.repeat(9)], size)).ends_with(in_full(game, 11))
