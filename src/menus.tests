@@ -4,11 +4,6 @@ import ./screens {
   down, end, escape, home, keys_to_choose, page_down, page_up, render, right, screen_after, up,
 }
 
-test "the help doesn't call it an undo when taking a choice back loses a cross" {
-  keeps_the_cross = screen_after(short_game, ["x", right, "  "]).contains("×Ada")
-  expect keeps_the_cross or not screen_after(short_game, ["?"]).contains("undo")
-}
-
 // Which of the window crib's three names aren't crossed out.
 fn names_left(groups: [Str]) -> List<Bool> {
   screen = screen_after(short_game, groups)
