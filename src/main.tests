@@ -80,6 +80,13 @@ fn run_program(options: Str, groups: [Str]) -> Frame {
   pane.frame(0)
 }
 
+test "the README's steps take restless night 1 to the morning" {
+  run_as_written()
+  steps = ["{right} ", "\t{right} ", "{right} ", "\t{right} ", "a"]
+  frame = run_program("--level restless --night 1", steps)
+  expect status_on(frame.text()).starts_with("Good morning! That's everyone, without a hint.")
+}
+
 // One key of each kind, so that a test can try every pair. Each plays the same at any size, and
 // none can follow n to deal a random night.
 const sample_keys: List<Text> =

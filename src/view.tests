@@ -167,6 +167,7 @@ test "the night in the README is still restless night 1" {
   expect screen.contains(" 6 11:07 pm Mom The one in blue is Ada. I'd know that hiccup anywhere.")
   expect screen.contains("12  1:21 am Mom Changed the one in blue into red. Don't ask.")
   expect screen.contains("22  5:10 am Dad The one in red has gone sideways in the window crib.")
+  expect screen.contains("23  5:33 am Dad Swapped window and door, on a hunch about drafts.")
 }
 
 test "q quits from anywhere" {
